@@ -1,0 +1,82 @@
+// These tests run the real main on a simulated network, disk and clock.
+import time
+import server/scenarios { checkpoint, move_clock, power_loss, start, write_bytes }
+
+with scenarios
+
+// Starts the server at noon, local time, on 7 January 2027.
+fn with_server(scenario: fn()) {
+  scenarios.run(main, settings: ["--listen", "127.0.0.1:8090"], () => {
+    set_clock("2027-01-07T12:00")
+    scenario()
+  })
+}
+
+fn set_clock(local_time: Str) {
+  moment = time.parse("{local_time}:00+02:00") else panic("a test's times are valid")
+  move_clock(moment - Moment.from_ms(checkpoint().at))
+}
+
+// Sends a line on the named connection, which stays open, and returns the lines that arrive.
+fn send(connection: Str, line: Str) -> Text {
+  write_bytes(connection, "{line}\n", 1s).bytes().utf8_lossy().trim_end()
+}
+
+fn announce(words: Str) { expect send("operator", "ANNOUNCE {words}") == "OK" }
+
+// ## Announcements
+
+test "an announcement overrides just the part of an earlier one that it covers" {
+  with_server(() => {
+    announce("2027-01-07T16:00 2027-01-08T05:00 4")
+    announce("2027-01-07T20:00 2027-01-07T22:01 6")
+    announce("2027-01-07T22:00 2027-01-07T24:00 0")
+    expect send("anyone", "STAGES") == """
+      OK 3
+      2027-01-07T16:00 2027-01-07T20:00 4
+      2027-01-07T20:00 2027-01-07T22:00 6
+      2027-01-08T00:00 2027-01-08T05:00 4
+      """
+
+    set_clock("2027-01-07T22:00")
+    expect send("anyone", "STAGES") == "OK 1\n2027-01-08T00:00 2027-01-08T05:00 4"
+  })
+}
+
+test "a bad announcement is refused, and changes nothing" {
+  with_server(() => {
+    for (words, reply) in [
+      ("2027-01-07T16:00 2027-01-07T18:00", "ERR args"),
+      ("2027-01-07T16:00 2027-01-07T16:00 1", "ERR time"),
+      ("2027-01-07T16:00 tomorrow 1", "ERR time"),
+      ("2027-01-07T16:00 2027-01-07T18:00 17", "ERR stage"),
+      ("2027-01-07T16:00 2027-01-07T18:00 -1", "ERR stage"),
+      ("2026-12-31T11:59 2027-01-07T18:00 1", "ERR range"),
+      ("2027-01-07T16:00 2027-04-07T12:01 1", "ERR range"),
+    ] {
+      expect send("operator", "ANNOUNCE {words}") == reply
+    }
+
+    expect send("anyone", "STAGES") == "OK 0"
+    announce("2026-12-31T12:00 2027-04-07T12:00 16")
+  })
+}
+
+test "a confirmed announcement survives a power failure" {
+  with_server(() => {
+    announce("2027-01-07T16:00 2027-01-08T05:00 4")
+    power_loss()
+    start([])
+    expect send("anyone", "STAGES") == "OK 1\n2027-01-07T16:00 2027-01-08T05:00 4"
+  })
+}
+
+// ## Connections
+
+test "a line that isn't a command closes the connection, and the lines after it aren't run" {
+  with_server(() => {
+    reply = write_bytes("stranger", "HELLO\nSTAGES\n", 1s)
+    expect reply.bytes() == "ERR unknown\n"
+    expect reply.is_closed()
+  })
+}
