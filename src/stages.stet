@@ -1,10 +1,14 @@
 // Which stage is in force at each minute, after all the announcements so far.
 import bytes { Bytes }
 import json { Json }
+import ./calendar { Minute }
 import ./spans { Span }
 
 // Stage 0 is no load shedding. The national code of practice goes up to stage 16.
-pub type Stage = Int where 0 <= it <= 16
+const max_stage = 16
+
+pub type Stage = Int where 0 <= it <= max_stage
+pub type ActiveStage = Int where 1 <= it <= max_stage
 
 pub data Period { span: Span, stage: Stage }
 
@@ -21,38 +25,51 @@ fn are_in_order(periods: [Period]) -> Bool {
   }
 }
 
-pub fn Stages.new() -> Stages {
-  claim every minute: Int { result.stage_at(minute) == 0 }
-
-  Stages {}
+// Whether the stage in force at that minute is `stage` or higher.
+pub spec fn reaches(periods: [Period], minute: Int, stage: Int) -> Bool {
+  any period in periods { period.span.covers(minute) and period.stage >= stage }
 }
 
-pub spec fn Stages.stage_at(self, minute: Int) -> Int {
-  @periods.first_where(period => period.span.covers(minute))?.stage else 0
-}
+pub fn Stages.new() -> Stages { Stages {} }
 
 pub fn Stages.announce(edit self, span: Span, stage: Stage) {
   // The newest announcement governs exactly the minutes that it covers.
   claim every minute: Int {
-    @stage_at(minute) == if span.covers(minute) { stage } else { (old self).stage_at(minute) }
-  }
-
-  var periods = List<Period>()
-  for period in @periods {
-    if period.span.start < span.start {
-      earlier = Span { start: period.span.start, end: min(period.span.end, span.start) }
-      periods.push(Period { span: earlier, stage: period.stage })
+    every level: ActiveStage {
+      reaches(@periods, minute, level)
+        == if span.covers(minute) { stage >= level } else { reaches(old @periods, minute, level) }
     }
   }
 
+  var periods = parts_before(@periods, span.start)
   if stage > 0 { periods.push(Period { span, stage }) }
+  @periods = periods + parts_from(@periods, span.end)
+}
 
-  for period in @periods {
-    if period.span.end > span.end {
-      later = Span { start: max(period.span.start, span.end), end: period.span.end }
-      periods.push(Period { span: later, stage: period.stage })
+fn parts_before(periods: [Period], limit: Minute) -> List<Period> {
+  proved require are_in_order(periods)
+  claim are_in_order(result) and result.all(part => part.span.end <= limit)
+  claim every minute: Int {
+    every level: Int {
+      reaches(result, minute, level) == (minute < limit and reaches(periods, minute, level))
     }
   }
 
-  @periods = periods
+  periods.filter(it => it.span.start < limit).map(it => {
+    Period { span: Span { start: it.span.start, end: min(it.span.end, limit) }, stage: it.stage }
+  })
+}
+
+fn parts_from(periods: [Period], limit: Minute) -> List<Period> {
+  proved require are_in_order(periods)
+  claim are_in_order(result) and result.all(part => part.span.start >= limit)
+  claim every minute: Int {
+    every level: Int {
+      reaches(result, minute, level) == (minute >= limit and reaches(periods, minute, level))
+    }
+  }
+
+  periods.filter(it => it.span.end > limit).map(it => {
+    Period { span: Span { start: max(it.span.start, limit), end: it.span.end }, stage: it.stage }
+  })
 }
