@@ -1,13 +1,14 @@
 // powercuts --listen HOST:PORT [--data DIR]
 //
 // A broker that turns announcements of load shedding into changes to each meter's coming outages.
-// README.md describes the protocol.
+// OPERATOR_TOKENS and SUPPLIER_TOKENS say who may sign in. README.md describes the protocol.
 import cli
 import net
 import system
 import tasks
 import server/listener
 import server/saved_state
+import ./access
 import ./state { database }
 import ./talk
 
@@ -16,13 +17,13 @@ data Options is cli.Cli {
   data: cli.File?,      // the folder for saved data (data by default)
 }
 
-fn run_listener(address: net.Address) {
+fn run_listener(address: net.Address, tokens: access.Tokens) {
   has_listened = listener.serve(
     address.host,
     address.port,
     talk.options,
     port => Console.line("listening on {address.line_with_port(port)}"),
-    connection => talk.handle_connection(edit connection),
+    connection => talk.handle_connection(edit connection, tokens),
     talk.send_goodbye,
   )
   if not has_listened { tasks.quit(1) }
@@ -33,8 +34,9 @@ fn run_listener(address: net.Address) {
 fn main() {
   system.private_file_modes()  // so that this machine's other users can't read what it saves
   options = cli.read<Options>("powercuts")
+  tokens = access.tokens_from_env()
   folder: Path = options.data?.path() else "data"
   with saved_state.Store = database.open_in(folder) {
-    database.upkeep().run(() => run_listener(options.listen))
+    database.upkeep().run(() => run_listener(options.listen, tokens))
   }
 }

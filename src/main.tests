@@ -4,10 +4,17 @@ import server/scenarios { checkpoint, move_clock, power_loss, start, write_bytes
 
 with scenarios
 
-// Starts the server at noon, local time, on 7 January 2027.
+const operator_token = "operator-0123456789abcdef"
+const supplier_token = "supplier-0123456789abcdef"
+
+// Starts the server at noon, local time, on 7 January 2027, with its staff signed in.
 fn with_server(scenario: fn()) {
-  scenarios.run(main, settings: ["--listen", "127.0.0.1:8090"], () => {
+  operators = "OPERATOR_TOKENS=olga:{operator_token}"
+  suppliers = "SUPPLIER_TOKENS=sipho:{supplier_token}"
+  scenarios.run(main, settings: ["--listen", "127.0.0.1:8090", operators, suppliers], () => {
     set_clock("2027-01-07T12:00")
+    expect send("operator", "LOGIN operator {operator_token}") == "OK"
+    expect send("supplier", "LOGIN supplier {supplier_token}") == "OK"
     scenario()
   })
 }
@@ -68,6 +75,27 @@ test "a confirmed announcement survives a power failure" {
     power_loss()
     start([])
     expect send("anyone", "STAGES") == "OK 1\n2027-01-07T16:00 2027-01-08T05:00 4"
+  })
+}
+
+// ## Signing in
+
+test "only an operator can announce" {
+  with_server(() => {
+    for client in ["stranger", "supplier"] {
+      expect send(client, "ANNOUNCE 2027-01-07T16:00 2027-01-07T18:00 8") == "ERR denied"
+    }
+
+    expect send("anyone", "STAGES") == "OK 0"
+  })
+}
+
+test "a wrong token, or another role's, closes the connection" {
+  with_server(() => {
+    login = each("operator guess", "operator {supplier_token}", "supplier {operator_token}")
+    reply = write_bytes("stranger", "LOGIN {login}\nSTAGES\n", 1s)
+    expect reply.bytes() == "ERR token\n"
+    expect reply.is_closed()
   })
 }
 

@@ -1,17 +1,21 @@
 // Reads requests and writes replies. README.md describes the protocol.
+import ./access { Role }
 import ./calendar
+import ./commands { Command }
 import ./rejection { Rejection }
 import ./spans { Span }
 import ./stages { Period, Stage }
 
-pub type Request = list_stages | announce(Span, Stage)
+pub type Request = sign_in(Role, token: Text) | list_stages | change(Command)
 
 pub fn parse(line: [u8]) -> Request {
   text = line.utf8() else fail Rejection.unknown
   match text.words().list() {
+    ["LOGIN", role, token] => :sign_in(Role.from_name(role) else fail Rejection.unknown, token)
     ["STAGES"] => :list_stages
-    ["ANNOUNCE", start, end, stage] => :announce(parse_span(start, end), parse_stage(stage))
-    ["STAGES" | "ANNOUNCE", ..] => fail Rejection.args
+    ["ANNOUNCE", start, end, stage] =>
+      :change(:announce(parse_span(start, end), parse_stage(stage)))
+    ["LOGIN" | "STAGES" | "ANNOUNCE", ..] => fail Rejection.args
     else => fail Rejection.unknown
   }
 }
@@ -27,10 +31,10 @@ fn parse_stage(word: Str) -> Stage {
   Stage.of(word.parse_digits(10) else fail Rejection.stage) else fail Rejection.stage
 }
 
+pub fn format_rejection(reason: Rejection) -> Text { "ERR {reason.name}\n" }
+
 pub fn format_periods(periods: [Period]) -> Text {
   var text = "OK {periods.size}\n"
-  for period in periods { text.add("{format_span(period.span)} {period.stage}\n") }
+  for period in periods { text.add("{period.span} {period.stage}\n") }
   text
 }
-
-fn format_span(span: Span) -> Text { "{calendar.format(span.start)} {calendar.format(span.end)}" }

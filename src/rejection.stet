@@ -1,8 +1,13 @@
 // Why a request was refused. The client gets "ERR" and the case's name.
 pub type Rejection =
-  | unknown  // There's no such command.
+  | unknown  // There's no such command or role.
+  | token    // The token isn't one of that role's.
+  | later    // This address has tried too many wrong tokens.
+  | denied   // The connection isn't signed in with the role that the command needs.
   | args     // It has the wrong number of arguments.
   | time     // A time is malformed, or a period doesn't end after it starts.
   | stage    // A stage is malformed or out of range.
   | range    // An announcement starts too long ago or ends too far ahead.
   | full     // It would go over a quota.
+  | down     // The change couldn't be saved, and had no effect.
+  | unsure   // The change may or may not have been saved.

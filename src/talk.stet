@@ -3,9 +3,10 @@
 import error
 import net
 import server/listener
-import server/rules
+import ./access
 import ./calendar
-import ./protocol { Request }
+import ./commands { Command }
+import ./protocol
 import ./rejection { Rejection }
 import ./state { database }
 
@@ -18,42 +19,49 @@ pub const options: listener.Options = listener.Options {
   files_per_connection: 0,
 }
 
-pub fn handle_connection(edit connection: listener.Connection) {
+pub fn handle_connection(edit connection: listener.Connection, tokens: access.Tokens) {
+  var caller: access.Staff? = none
   loop {
     connection.mark_idle()  // A shutdown doesn't wait for a connection that is between requests.
     line = connection.read_line(max_line_size)
-    reply = respond(protocol.parse(line)) catch e {
-      match e {
-        // The client may be speaking another protocol, so its later lines mustn't run as commands.
-        Rejection(:unknown) => return connection.send("ERR unknown\n")
-        Rejection(reason) => "ERR {reason.name}\n"
-        error.Error(failure) => {
-          Log.line("can't save a change: {failure}")
-          return connection.send(
-            if failure.had_no_effect() { "ERR down\n" } else { "ERR unsure\n" }
-          )
-        }
-      }
+    request = protocol.parse(line) catch reason {
+      connection.send(protocol.format_rejection(reason))
+
+      // The client may be speaking another protocol, so its later lines mustn't run as commands.
+      if reason is :unknown { return }
+      continue
     }
 
-    connection.send(reply)
+    match request {
+      :sign_in(role, token) => {
+        caller = tokens.sign_in(connection.socket, role, token) catch reason {
+          return connection.send(protocol.format_rejection(reason))
+        }
+
+        connection.send("OK\n")
+      }
+      :list_stages => {
+        now = calendar.minute_of(Clock.now())
+        periods = database.state().stages.periods.filter(period => period.span.end > now)
+        connection.send(protocol.format_periods(periods))
+      }
+      :change(command) => connection.send(reply_to_command(caller, command))
+    }
   }
 }
 
-fn respond(request: Request) -> Text {
-  match request {
-    :list_stages => {
-      now = calendar.minute_of(Clock.now())
-      protocol.format_periods(database.state().stages.periods.filter(it => it.span.end > now))
-    }
-    :announce(span, stage) => {
-      database.change(rules.no_caller(), (state, tx) => {
-        state.announce(span, stage, calendar.minute_of(tx.now))
-      })
-
-      "OK\n"
-    }
+fn reply_to_command(caller: access.Staff?, command: Command) -> Text {
+  commands.run(caller, command) catch e {
+    return protocol.format_rejection(match e {
+      Rejection(reason) => reason
+      error.Error(failure) => {
+        Log.line("can't save a change: {failure}")
+        if failure.had_no_effect() { :down } else { :unsure }
+      }
+    })
   }
+
+  "OK\n"
 }
 
 // The listener calls this whenever a connection ends, unless handle_connection returned normally.
