@@ -2,15 +2,22 @@
 import server/rules
 import ./access { Role, Staff }
 import ./calendar { Minute }
+import ./names { Name }
+import ./rotation { Rotation }
 import ./spans { Span }
 import ./stages { Stage }
 import ./state { database, State }
 
-pub type Command = | announce(Span, Stage)
+pub type Command =
+  | announce(Span, Stage)
+  | load_table(area: Name, rotation: Rotation)
+  | place_meter(meter: Name, area: Name)
+  | retire_meter(meter: Name)
 
 fn Command.role(self) -> Role {
   match self {
     :announce(_, _) => :operator
+    :load_table(_, _) | :place_meter(_, _) | :retire_meter(_) => :supplier
   }
 }
 
@@ -28,5 +35,8 @@ pub fn run(caller: Staff?, command: Command) {
 pub fn apply(edit state: State, command: Command, now: Minute) {
   match command {
     :announce(span, stage) => state.announce(span, stage, now)
+    :load_table(area, rotation) => state.load_table(area, rotation)
+    :place_meter(meter, area) => state.place_meter(meter, area)
+    :retire_meter(meter) => state.retire_meter(meter)
   }
 }

@@ -31,6 +31,16 @@ fn send(connection: Str, line: Str) -> Text {
 
 fn announce(words: Str) { expect send("operator", "ANNOUNCE {words}") == "OK" }
 
+fn supply(line: Str) { expect send("supplier", line) == "OK" }
+
+// Meter m1 is in Soweto, and m2 is in Langa.
+fn load_tables() {
+  supply("TABLE soweto 7/16:00-18:30/1 7/18:00-20:30/4 7/22:00-00:30/2 8/00:00-02:30/3")
+  supply("TABLE langa 7/14:00-16:30/6 8/08:00-10:30/1")
+  supply("METER m1 soweto")
+  supply("METER m2 langa")
+}
+
 // ## Announcements
 
 test "an announcement overrides just the part of an earlier one that it covers" {
@@ -78,7 +88,61 @@ test "a confirmed announcement survives a power failure" {
   })
 }
 
+// ## Tables and meters
+
+test "a meter's outages follow its area's table" {
+  with_server(() => {
+    load_tables()
+    announce("2027-01-07T12:00 2027-01-09T00:00 4")
+    expect send("anyone", "OUTAGES m1") == """
+      OK 2
+      2027-01-07T16:00 2027-01-07T20:30
+      2027-01-07T22:00 2027-01-08T02:30
+      """
+
+    supply("METER m1 langa")
+    expect send("anyone", "OUTAGES m1") == "OK 1\n2027-01-08T08:00 2027-01-08T10:30"
+    supply("TABLE langa")
+    expect send("anyone", "OUTAGES m1") == "OK 0"
+    supply("RETIRE m1")
+    expect send("anyone", "OUTAGES m1") == "ERR meter"
+  })
+}
+
+test "a bad table or meter is refused, and changes nothing" {
+  with_server(() => {
+    load_tables()
+    announce("2027-01-07T12:00 2027-01-09T00:00 1")
+    for (line, reply) in [
+      ("TABLE", "ERR args"),
+      ("TABLE langa 8/01:00-02:00/1 32/01:00-02:00/1", "ERR slot"),
+      ("TABLE langa{" 8/01:00-02:00/1".repeat(49)}", "ERR full"),
+      ("METER m2 nowhere", "ERR area"),
+      ("METER m/2 langa", "ERR name"),
+      ("RETIRE m3", "ERR meter"),
+    ] {
+      expect send("supplier", line) == reply
+    }
+
+    expect send("anyone", "OUTAGES m2") == "OK 1\n2027-01-08T08:00 2027-01-08T10:30"
+  })
+}
+
 // ## Signing in
+
+test "only a supplier can change tables and meters" {
+  with_server(() => {
+    load_tables()
+    announce("2027-01-07T12:00 2027-01-09T00:00 1")
+    for client in ["stranger", "operator"] {
+      for line in ["TABLE langa", "METER m2 soweto", "RETIRE m2"] {
+        expect send(client, line) == "ERR denied"
+      }
+    }
+
+    expect send("anyone", "OUTAGES m2") == "OK 1\n2027-01-08T08:00 2027-01-08T10:30"
+  })
+}
 
 test "only an operator can announce" {
   with_server(() => {

@@ -1,24 +1,42 @@
 // Reads requests and writes replies. README.md describes the protocol.
+import time
 import ./access { Role }
-import ./calendar
+import ./calendar { minutes_per_day }
 import ./commands { Command }
+import ./names { Name }
 import ./rejection { Rejection }
-import ./spans { Span }
-import ./stages { Period, Stage }
+import ./rotation { Rotation, Slot, SlotLength, SlotStart }
+import ./spans { Span, Spans }
+import ./stages { ActiveStage, Period, Stage }
 
-pub type Request = sign_in(Role, token: Text) | list_stages | change(Command)
+pub type Request =
+  | sign_in(Role, token: Text)
+  | list_stages
+  | list_outages(meter: Name)
+  | change(Command)
 
 pub fn parse(line: [u8]) -> Request {
   text = line.utf8() else fail Rejection.unknown
-  match text.words().list() {
+  words = text.words().list()
+  match words {
     ["LOGIN", role, token] => :sign_in(Role.from_name(role) else fail Rejection.unknown, token)
     ["STAGES"] => :list_stages
+    ["OUTAGES", meter] => :list_outages(parse_name(meter))
     ["ANNOUNCE", start, end, stage] =>
       :change(:announce(parse_span(start, end), parse_stage(stage)))
-    ["LOGIN" | "STAGES" | "ANNOUNCE", ..] => fail Rejection.args
+    ["TABLE", area, ..] => :change(:load_table(parse_name(area), parse_rotation(words[2..])))
+    ["METER", meter, area] => :change(:place_meter(parse_name(meter), parse_name(area)))
+    ["RETIRE", meter] => :change(:retire_meter(parse_name(meter)))
+    [word, ..] if is_command(word) => fail Rejection.args
     else => fail Rejection.unknown
   }
 }
+
+fn is_command(word: Str) -> Bool {
+  word is "LOGIN" | "STAGES" | "OUTAGES" | "ANNOUNCE" | "TABLE" | "METER" | "RETIRE"
+}
+
+fn parse_name(word: Str) -> Name { Name.of(word) else fail Rejection.name }
 
 fn parse_span(start_word: Str, end_word: Str) -> Span {
   start = calendar.parse(start_word) else fail Rejection.time
@@ -31,10 +49,37 @@ fn parse_stage(word: Str) -> Stage {
   Stage.of(word.parse_digits(10) else fail Rejection.stage) else fail Rejection.stage
 }
 
+fn parse_rotation(words: [Str]) -> Rotation {
+  var table = Rotation.new()
+  for word in words {
+    (day, slot) = parse_slot(word) else fail Rejection.slot
+    table.add(day, slot)
+  }
+
+  table
+}
+
+// Reads DAY/START-END/STAGE, such as 31/22:00-00:30/4. An end before the start is on the next day.
+fn parse_slot(word: Str) -> (time.Day, Slot)? {
+  [day_text, hours, stage_text] = word.split('/').list() else return none
+  [start_text, end_text] = hours.split('-').list() else return none
+  start = try SlotStart.of(try calendar.parse_clock(start_text))
+  end = try calendar.parse_clock(end_text)
+  length = try SlotLength.of(if end < start { end + minutes_per_day - start } else { end - start })
+  stage = try ActiveStage.of(try stage_text.parse_digits(10))
+  (try time.Day.of(try day_text.parse_digits(10)), Slot { start, length, stage })
+}
+
 pub fn format_rejection(reason: Rejection) -> Text { "ERR {reason.name}\n" }
 
 pub fn format_periods(periods: [Period]) -> Text {
   var text = "OK {periods.size}\n"
   for period in periods { text.add("{period.span} {period.stage}\n") }
+  text
+}
+
+pub fn format_outages(outages: Spans) -> Text {
+  var text = "OK {outages.list.size}\n"
+  for outage in outages.list { text.add("{outage}\n") }
   text
 }

@@ -7,6 +7,10 @@ pub type Rejection =
   | args     // It has the wrong number of arguments.
   | time     // A time is malformed, or a period doesn't end after it starts.
   | stage    // A stage is malformed or out of range.
+  | name     // A name is malformed.
+  | slot     // A slot of a rotation table is malformed.
+  | area     // No table has been loaded for that area.
+  | meter    // There's no such meter.
   | range    // An announcement starts too long ago or ends too far ahead.
   | full     // It would go over a quota.
   | down     // The change couldn't be saved, and had no effect.

@@ -3,8 +3,11 @@ import bytes { Bytes }
 import json { Json }
 import time
 import ./calendar { Minute, minutes_per_day }
+import ./rejection { Rejection }
 import ./spans { Span, Spans, covers }
 import ./stages { ActiveStage, Period, reaches, Stages }
+
+const max_slots_per_day = 48
 
 pub type SlotStart = Int where 0 <= it < minutes_per_day  // in minutes since midnight
 pub type SlotLength = Int where 1 <= it <= minutes_per_day
@@ -19,7 +22,10 @@ pub Rotation is Json, Bytes
 
 pub fn Rotation.new() -> Rotation { Rotation { days: List.filled(31, List<Slot>()) } }
 
-pub fn Rotation.add(edit self, day: time.Day, slot: Slot) { @days[day - 1].push(slot) }
+pub fn Rotation.add(edit self, day: time.Day, slot: Slot) {
+  if @days[day - 1].size >= max_slots_per_day { fail Rejection.full }
+  @days[day - 1].push(slot)
+}
 
 fn Rotation.slots_on(self, day: time.DayNumber) -> [Slot] {
   @days[time.Date.from_day_number(day).day - 1]

@@ -33,6 +33,15 @@ pub Spans is Json, Bytes
 
 pub fn Spans.new() -> Spans { Spans {} }
 
+// The spans that haven't ended. One that's under way keeps its start.
+pub fn Spans.not_over(self, now: Minute) -> Spans {
+  claim every span: Span {
+    result.list.has(span) == (@list.has(span) and span.end > now)
+  }
+
+  Spans { list: @list.filter(span => span.end > now) }
+}
+
 // Joins the pieces that overlap or touch. They may be in any order.
 pub fn join(pieces: [Span]) -> Spans {
   claim every minute: Int { covers(result.list, minute) == covers(pieces, minute) }

@@ -3,25 +3,69 @@
 import server/saved_state
 import server/store
 import ./calendar { Minute, minutes_per_day }
+import ./names { Name }
 import ./rejection { Rejection }
+import ./rotation { Rotation }
 import ./spans { Span }
 import ./stages { Stage, Stages }
+import ./supply { Supply }
 
 // These quotas bound the work of finding one meter's outages.
 const history_kept = 7 * minutes_per_day
 const max_notice = 90 * minutes_per_day
 const max_periods = 2_000
 
-pub type State { pub readonly stages: Stages = Stages.new() }
+data Area { rotation: Rotation }
+data Meter { area: Name }
+
+pub type State {
+  pub readonly stages: Stages = Stages.new(),
+  areas: store.Table<Name, Area> = store.Table(),
+  meters: store.Table<Name, Meter> = store.Table(),
+}
 
 pub State is store.Tables
 
 pub State is saved_state.Stored {
-  // The rules are claims on the stored types, so there are none to add here.
-  fn rules(_before: State, _after: State, edit _tx: saved_state.Tx) {}
+  fn rules(before: State, after: State, edit tx: saved_state.Tx) {
+    areas_stay = after.areas.all_changes(before.areas, (_, _, area) => area is not none)
+    areas_exist =
+      after.meters.all_new_values(before.meters, meter => meter.area, name => after.areas.has(name))
+    tx.guard_rule("every meter is in an area that has a table", areas_stay and areas_exist)
+  }
 }
 
 pub const database = saved_state.Database<State>.new()
+
+// Returns none if there's no such meter.
+pub fn State.supply(self, name: Name) -> Supply? {
+  meter = try @meters.get(name)
+  area = @areas.get(meter.area) else panic("State.rules keeps every meter's area")
+  Supply { stages: @stages, rotation: area.rotation }
+}
+
+// ## Areas and meters
+
+pub fn State.load_table(edit self, name: Name, rotation: Rotation) {
+  if not @areas.update(name, area => { area.rotation = rotation }) {
+    @areas.insert(name, Area { rotation })
+  }
+}
+
+// Adds the meter, or moves it if it's already known.
+pub fn State.place_meter(edit self, name: Name, area: Name) {
+  if not @areas.has(area) { fail Rejection.area }
+  if not @meters.update(name, meter => { meter.area = area }) {
+    @meters.insert(name, Meter { area })
+  }
+}
+
+pub fn State.retire_meter(edit self, name: Name) {
+  if not @meters.has(name) { fail Rejection.meter }
+  @meters.remove(name)
+}
+
+// ## Stages
 
 pub fn State.announce(edit self, span: Span, stage: Stage, now: Minute) {
   if span.start < now - history_kept or span.end > now + max_notice { fail Rejection.range }

@@ -6,11 +6,13 @@ import server/listener
 import ./access
 import ./calendar
 import ./commands { Command }
+import ./names { Name }
 import ./protocol
 import ./rejection { Rejection }
 import ./state { database }
 
 const max_line_size = 512
+const max_staff_line_size = 32 << 10  // enough for the largest rotation table
 
 pub const options: listener.Options = listener.Options {
   idle_timeout: 5m,
@@ -23,7 +25,7 @@ pub fn handle_connection(edit connection: listener.Connection, tokens: access.To
   var caller: access.Staff? = none
   loop {
     connection.mark_idle()  // A shutdown doesn't wait for a connection that is between requests.
-    line = connection.read_line(max_line_size)
+    line = connection.read_line(if caller is none { max_line_size } else { max_staff_line_size })
     request = protocol.parse(line) catch reason {
       connection.send(protocol.format_rejection(reason))
 
@@ -40,14 +42,21 @@ pub fn handle_connection(edit connection: listener.Connection, tokens: access.To
 
         connection.send("OK\n")
       }
-      :list_stages => {
-        now = calendar.minute_of(Clock.now())
-        periods = database.state().stages.periods.filter(period => period.span.end > now)
-        connection.send(protocol.format_periods(periods))
-      }
+      :list_stages => connection.send(list_stages())
+      :list_outages(meter) => connection.send(list_outages(meter))
       :change(command) => connection.send(reply_to_command(caller, command))
     }
   }
+}
+
+fn list_stages() -> Text {
+  now = calendar.minute_of(Clock.now())
+  protocol.format_periods(database.state().stages.periods.filter(period => period.span.end > now))
+}
+
+fn list_outages(meter: Name) -> Text {
+  supply = database.state().supply(meter) else return protocol.format_rejection(:meter)
+  protocol.format_outages(supply.outages().not_over(calendar.minute_of(Clock.now())))
 }
 
 fn reply_to_command(caller: access.Staff?, command: Command) -> Text {

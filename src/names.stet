@@ -1,0 +1,7 @@
+// The names that suppliers give to areas and meters. They're case-sensitive.
+pub type Name = Text where is_name(it)
+
+fn is_name(text: Str) -> Bool {
+  1 <= text.size <= 64
+    and text.bytes.all(c => c is 'a'..='z' | 'A'..='Z' | '0'..='9' | '-' | '_' | '.')
+}
