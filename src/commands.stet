@@ -6,18 +6,19 @@ import ./names { Name }
 import ./rotation { Rotation }
 import ./spans { Span }
 import ./stages { Stage }
-import ./state { database, State }
+import ./state { database, State, Subject }
 
 pub type Command =
   | announce(Span, Stage)
   | load_table(area: Name, rotation: Rotation)
   | place_meter(meter: Name, area: Name)
   | retire_meter(meter: Name)
+  | set_exempt(subject: Subject, span: Span, is_exempt: Bool)
 
 fn Command.role(self) -> Role {
   match self {
     :announce(_, _) => :operator
-    :load_table(_, _) | :place_meter(_, _) | :retire_meter(_) => :supplier
+    :load_table(_, _) | :place_meter(_, _) | :retire_meter(_) | :set_exempt(_, _, _) => :supplier
   }
 }
 
@@ -38,5 +39,6 @@ pub fn apply(edit state: State, command: Command, now: Minute) {
     :load_table(area, rotation) => state.load_table(area, rotation)
     :place_meter(meter, area) => state.place_meter(meter, area)
     :retire_meter(meter) => state.retire_meter(meter)
+    :set_exempt(subject, span, is_exempt) => state.set_exempt(subject, span, is_exempt, now)
   }
 }

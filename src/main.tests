@@ -128,14 +128,60 @@ test "a bad table or meter is refused, and changes nothing" {
   })
 }
 
+// ## Exemptions
+
+test "an area's exemption is for all its meters, and a meter's is for that one" {
+  with_server(() => {
+    load_tables()
+    supply("METER clinic soweto")
+    announce("2027-01-07T12:00 2027-01-09T00:00 1")
+    supply("EXEMPT area soweto 2027-01-07T17:00 2027-01-07T17:30")
+    supply("EXEMPT meter clinic 2027-01-01T00:00 9999-01-01T00:00")
+    expect send("anyone", "OUTAGES clinic") == "OK 0"
+    expect send("anyone", "OUTAGES m1")
+      == "OK 2\n2027-01-07T16:00 2027-01-07T17:00\n2027-01-07T17:30 2027-01-07T18:30"
+
+    supply("UNEXEMPT meter clinic 2027-01-07T17:15 2027-01-07T18:00")
+    expect send("anyone", "OUTAGES clinic") == "OK 1\n2027-01-07T17:30 2027-01-07T18:00"
+  })
+}
+
+test "exemptions outlast a new table and a move" {
+  with_server(() => {
+    load_tables()
+    announce("2027-01-07T12:00 2027-01-09T00:00 1")
+    supply("EXEMPT area langa 2027-01-08T08:00 2027-01-08T09:00")
+    supply("EXEMPT meter m1 2027-01-08T10:00 2027-01-08T11:00")
+    supply("TABLE langa 8/08:00-11:00/1")
+    supply("METER m1 langa")
+    expect send("anyone", "OUTAGES m1") == "OK 1\n2027-01-08T09:00 2027-01-08T10:00"
+  })
+}
+
+test "an exemption needs an area or a meter that exists" {
+  with_server(() => {
+    load_tables()
+    period = "2027-01-08T08:00 2027-01-08T09:00"
+    expect send("supplier", "EXEMPT area m1 {period}") == "ERR area"
+    expect send("supplier", "EXEMPT meter langa {period}") == "ERR meter"
+    expect send("supplier", "EXEMPT street langa {period}") == "ERR args"
+  })
+}
+
 // ## Signing in
 
-test "only a supplier can change tables and meters" {
+test "only a supplier can change tables, meters and exemptions" {
   with_server(() => {
     load_tables()
     announce("2027-01-07T12:00 2027-01-09T00:00 1")
     for client in ["stranger", "operator"] {
-      for line in ["TABLE langa", "METER m2 soweto", "RETIRE m2"] {
+      for line in [
+        "TABLE langa",
+        "METER m2 soweto",
+        "RETIRE m2",
+        "EXEMPT meter m2 2027-01-08T00:00 2027-01-09T00:00",
+        "UNEXEMPT area langa 2027-01-08T00:00 2027-01-09T00:00",
+      ] {
         expect send(client, line) == "ERR denied"
       }
     }

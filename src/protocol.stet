@@ -8,6 +8,7 @@ import ./rejection { Rejection }
 import ./rotation { Rotation, Slot, SlotLength, SlotStart }
 import ./spans { Span, Spans }
 import ./stages { ActiveStage, Period, Stage }
+import ./state { Subject }
 
 pub type Request =
   | sign_in(Role, token: Text)
@@ -27,16 +28,29 @@ pub fn parse(line: [u8]) -> Request {
     ["TABLE", area, ..] => :change(:load_table(parse_name(area), parse_rotation(words[2..])))
     ["METER", meter, area] => :change(:place_meter(parse_name(meter), parse_name(area)))
     ["RETIRE", meter] => :change(:retire_meter(parse_name(meter)))
+    ["EXEMPT", kind, name, start, end] =>
+      :change(:set_exempt(parse_subject(kind, name), parse_span(start, end), true))
+    ["UNEXEMPT", kind, name, start, end] =>
+      :change(:set_exempt(parse_subject(kind, name), parse_span(start, end), false))
     [word, ..] if is_command(word) => fail Rejection.args
     else => fail Rejection.unknown
   }
 }
 
 fn is_command(word: Str) -> Bool {
-  word is "LOGIN" | "STAGES" | "OUTAGES" | "ANNOUNCE" | "TABLE" | "METER" | "RETIRE"
+  word is "LOGIN" | "STAGES" | "OUTAGES" | "ANNOUNCE" | "TABLE" | "METER" | "RETIRE" | "EXEMPT"
+    | "UNEXEMPT"
 }
 
 fn parse_name(word: Str) -> Name { Name.of(word) else fail Rejection.name }
+
+fn parse_subject(kind: Str, name: Str) -> Subject {
+  match kind {
+    "area" => :area(parse_name(name))
+    "meter" => :meter(parse_name(name))
+    else => fail Rejection.args
+  }
+}
 
 fn parse_span(start_word: Str, end_word: Str) -> Span {
   start = calendar.parse(start_word) else fail Rejection.time

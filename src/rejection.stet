@@ -4,7 +4,7 @@ pub type Rejection =
   | token    // The token isn't one of that role's.
   | later    // This address has tried too many wrong tokens.
   | denied   // The connection isn't signed in with the role that the command needs.
-  | args     // It has the wrong number of arguments.
+  | args     // The words after the command don't have its form.
   | time     // A time is malformed, or a period doesn't end after it starts.
   | stage    // A stage is malformed or out of range.
   | name     // A name is malformed.

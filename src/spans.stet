@@ -14,6 +14,8 @@ pub Span is Shown {
 
 pub spec fn Span.covers(self, minute: Int) -> Bool { @start <= minute < @end }
 
+pub spec fn Span.overlaps(self, other: Span) -> Bool { @start < other.end and other.start < @end }
+
 pub spec fn covers(spans: [Span], minute: Int) -> Bool {
   any span in spans { span.covers(minute) }
 }
@@ -40,6 +42,67 @@ pub fn Spans.not_over(self, now: Minute) -> Spans {
   }
 
   Spans { list: @list.filter(span => span.end > now) }
+}
+
+pub fn Spans.overlapping(self, span: Span) -> [Span] {
+  claim are_apart(result)
+  claim every other: Span {
+    result.has(other) == (@list.has(other) and other.overlaps(span))
+  }
+
+  first = @list.partition_point(other => other.end <= span.start)
+  end = @list.partition_point(other => other.start < span.end)
+  @list[first..end]
+}
+
+pub fn Spans.without(self, holes: Spans) -> Spans {
+  claim every minute: Int {
+    covers(result.list, minute) == (covers(@list, minute) and not covers(holes.list, minute))
+  }
+
+  var pieces = List<Span>()
+  for at, span in @list {
+    invariant every minute: Int {
+      covers(pieces, minute) == (covers(@list[..at], minute) and not covers(holes.list, minute))
+    }
+
+    pieces.append(holes.gaps_in(span))
+  }
+
+  join(pieces)
+}
+
+// The parts of `span` that aren't in this set.
+fn Spans.gaps_in(self, span: Span) -> List<Span> {
+  claim every minute: Int {
+    covers(result, minute) == (span.covers(minute) and not covers(@list, minute))
+  }
+
+  inside = @overlapping(span)
+  var gaps = List<Span>(), start = span.start
+  for at, part in inside {
+    invariant start == if at == 0 { span.start } else { inside[at - 1].end }
+    invariant every minute: Int {
+      covers(gaps, minute)
+        == (span.start <= minute < min(start, span.end) and not covers(inside, minute))
+    }
+
+    if start < part.start { gaps.push(Span { start, end: part.start }) }
+    start = part.end
+  }
+
+  if start < span.end { gaps.push(Span { start, end: span.end }) }
+  gaps
+}
+
+// Puts the minutes of `span` in the set or takes them out, and leaves the others as they are.
+pub fn Spans.set(edit self, span: Span, is_included: Bool) {
+  claim every minute: Int {
+    covers(@list, minute)
+      == if span.covers(minute) { is_included } else { covers(old @list, minute) }
+  }
+
+  self = if is_included { join(@list + [span]) } else { @without(join([span])) }
 }
 
 // Joins the pieces that overlap or touch. They may be in any order.

@@ -6,7 +6,7 @@ import ./calendar { Minute, minutes_per_day }
 import ./names { Name }
 import ./rejection { Rejection }
 import ./rotation { Rotation }
-import ./spans { Span }
+import ./spans { Span, Spans }
 import ./stages { Stage, Stages }
 import ./supply { Supply }
 
@@ -14,9 +14,13 @@ import ./supply { Supply }
 const history_kept = 7 * minutes_per_day
 const max_notice = 90 * minutes_per_day
 const max_periods = 2_000
+const max_exemptions = 1_000  // for each area and each meter
 
-data Area { rotation: Rotation }
-data Meter { area: Name }
+data Area { rotation: Rotation, exemptions: Spans = Spans.new() }
+data Meter { area: Name, exemptions: Spans = Spans.new() }
+
+// Who an exemption is for.
+pub type Subject = area(Name) | meter(Name)
 
 pub type State {
   pub readonly stages: Stages = Stages.new(),
@@ -41,7 +45,12 @@ pub const database = saved_state.Database<State>.new()
 pub fn State.supply(self, name: Name) -> Supply? {
   meter = try @meters.get(name)
   area = @areas.get(meter.area) else panic("State.rules keeps every meter's area")
-  Supply { stages: @stages, rotation: area.rotation }
+  Supply {
+    stages: @stages,
+    rotation: area.rotation,
+    area_exemptions: area.exemptions,
+    meter_exemptions: meter.exemptions,
+  }
 }
 
 // ## Areas and meters
@@ -63,6 +72,27 @@ pub fn State.place_meter(edit self, name: Name, area: Name) {
 pub fn State.retire_meter(edit self, name: Name) {
   if not @meters.has(name) { fail Rejection.meter }
   @meters.remove(name)
+}
+
+// ## Exemptions
+
+pub fn State.set_exempt(edit self, subject: Subject, span: Span, is_exempt: Bool, now: Minute) {
+  match subject {
+    :area(name) => {
+      edit area = @areas.get_to_edit(name) else fail Rejection.area
+      edit_exemptions(edit area.exemptions, span, is_exempt, now)
+    }
+    :meter(name) => {
+      edit meter = @meters.get_to_edit(name) else fail Rejection.meter
+      edit_exemptions(edit meter.exemptions, span, is_exempt, now)
+    }
+  }
+}
+
+fn edit_exemptions(edit exemptions: Spans, span: Span, is_exempt: Bool, now: Minute) {
+  exemptions.set(span, is_exempt)
+  if distant_past(now) is some(past) { exemptions.set(past, false) }
+  if exemptions.list.size > max_exemptions { fail Rejection.full }
 }
 
 // ## Stages
