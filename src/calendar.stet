@@ -15,6 +15,12 @@ pub fn minute_of(moment: Moment) -> Minute {
     else panic("the clock is between 1970 and 9999")
 }
 
+pub fn now() -> Minute { minute_of(Clock.now()) }
+
+pub fn until_next_minute(moment: Moment) -> Duration {
+  1m - Duration.from_ms(moment.ms().floor_mod(60_000))
+}
+
 // Reads a time such as 2027-01-07T16:00.
 pub fn parse(text: Str) -> Minute? {
   (date_text, clock_text) = text.cut('T')

@@ -1,6 +1,8 @@
 // These tests run the real main on a simulated network, disk and clock.
 import time
-import server/scenarios { checkpoint, move_clock, power_loss, start, write_bytes }
+import server/scenarios {
+  checkpoint, move_clock, power_loss, send_sigterm, start, wait, write_bytes,
+}
 
 with scenarios
 
@@ -27,6 +29,11 @@ fn set_clock(local_time: Str) {
 // Sends a line on the named connection, which stays open, and returns the lines that arrive.
 fn send(connection: Str, line: Str) -> Text {
   write_bytes(connection, "{line}\n", 1s).bytes().utf8_lossy().trim_end()
+}
+
+// Returns the lines that have arrived, or that do within a second.
+fn receive(connection: Str) -> Text {
+  write_bytes(connection, "", 1s).bytes().utf8_lossy().trim_end()
 }
 
 fn announce(words: Str) { expect send("operator", "ANNOUNCE {words}") == "OK" }
@@ -165,6 +172,95 @@ test "an exemption needs an area or a meter that exists" {
     expect send("supplier", "EXEMPT area m1 {period}") == "ERR area"
     expect send("supplier", "EXEMPT meter langa {period}") == "ERR meter"
     expect send("supplier", "EXEMPT street langa {period}") == "ERR args"
+  })
+}
+
+// ## Subscribing
+
+test "a subscriber gets its outages, and then only its own changes" {
+  with_server(() => {
+    load_tables()
+    announce("2027-01-07T12:00 2027-01-09T00:00 2")
+    expect send("m1", "SUBSCRIBE m1")
+      == "OK 2\n2027-01-07T16:00 2027-01-07T18:30\n2027-01-07T22:00 2027-01-08T00:30"
+    expect send("m2", "SUBSCRIBE m2") == "OK 1\n2027-01-08T08:00 2027-01-08T10:30"
+
+    announce("2027-01-07T21:00 2027-01-08T05:00 3")
+    expect receive("m1") == """
+      UPDATE 2027-01-07T12:00 1
+      CHANGE 2027-01-07T22:00 2027-01-08T00:30 2027-01-07T22:00 2027-01-08T02:30
+      """
+    expect receive("m2") == ""
+
+    supply("METER m2 soweto")
+    expect receive("m2") == """
+      UPDATE 2027-01-07T12:00 3
+      REMOVE 2027-01-08T08:00 2027-01-08T10:30
+      ADD 2027-01-07T16:00 2027-01-07T18:30
+      ADD 2027-01-07T22:00 2027-01-08T02:30
+      """
+    expect receive("m1") == ""
+
+    supply("EXEMPT area soweto 2027-01-07T12:00 2027-01-07T19:00")
+    for meter in ["m1", "m2"] {
+      expect receive(meter) == "UPDATE 2027-01-07T12:00 1\nREMOVE 2027-01-07T16:00 2027-01-07T18:30"
+    }
+
+    supply("RETIRE m1")
+    expect receive("m1") == "BYE retired"
+    expect send("late", "SUBSCRIBE m1") == "ERR meter"
+  })
+}
+
+test "an outage that's under way keeps its start, and one that ends isn't a change" {
+  with_server(() => {
+    load_tables()
+    announce("2027-01-07T12:00 2027-01-09T00:00 2")
+    _ = send("m1", "SUBSCRIBE m1")
+    set_clock("2027-01-08T00:10")
+    announce("2027-01-08T00:10 2027-01-09T00:00 3")
+    expect receive("m1") == """
+      UPDATE 2027-01-08T00:10 1
+      CHANGE 2027-01-07T22:00 2027-01-08T00:30 2027-01-07T22:00 2027-01-08T02:30
+      """
+
+    announce("2027-01-08T00:10 2027-01-09T00:00 0")
+    expect receive("m1") == "UPDATE 2027-01-08T00:10 1\nREMOVE 2027-01-07T22:00 2027-01-08T02:30"
+  })
+}
+
+test "outages that a fast clock hid are added once it's put right" {
+  with_server(() => {
+    load_tables()
+    announce("2027-01-07T12:00 2027-01-09T00:00 1")
+    set_clock("2028-01-01T00:00")
+    expect send("m1", "SUBSCRIBE m1") == "OK 0"
+    set_clock("2027-01-07T12:00")
+    wait(1m)
+    expect receive("m1") == "UPDATE 2027-01-07T12:00 1\nADD 2027-01-07T16:00 2027-01-07T18:30"
+  })
+}
+
+test "a subscriber may ping, even in pieces, without holding up its feed" {
+  with_server(() => {
+    load_tables()
+    expect write_bytes("m1", "SUBSCRIBE m1\nPING\nPING\nPI", 1s).bytes() == "OK 0\nPONG\nPONG\n"
+    announce("2027-01-07T12:00 2027-01-09T00:00 1")
+    expect receive("m1") == "UPDATE 2027-01-07T12:00 1\nADD 2027-01-07T16:00 2027-01-07T18:30"
+    expect send("m1", "NG") == "PONG"
+    expect send("m1", "STAGES") == "ERR unknown"
+  })
+}
+
+test "a silent subscriber stays connected, and a shutdown doesn't wait for it" {
+  with_server(() => {
+    load_tables()
+    expect send("m1", "SUBSCRIBE m1") == "OK 0"
+    wait(7m)
+    since = checkpoint()
+    send_sigterm()
+    expect since.exit_codes() == [0] and checkpoint().at - since.at < 1000
+    expect receive("m1") == "BYE shutdown"
   })
 }
 

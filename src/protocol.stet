@@ -1,7 +1,8 @@
 // Reads requests and writes replies. README.md describes the protocol.
 import time
 import ./access { Role }
-import ./calendar { minutes_per_day }
+import ./calendar { Minute, minutes_per_day }
+import ./changes { Changes }
 import ./commands { Command }
 import ./names { Name }
 import ./rejection { Rejection }
@@ -10,8 +11,13 @@ import ./spans { Span, Spans }
 import ./stages { ActiveStage, Period, Stage }
 import ./state { Subject }
 
+pub const max_line_size = 512
+pub const max_staff_line_size = 32 << 10  // enough for the largest rotation table
+
 pub type Request =
   | sign_in(Role, token: Text)
+  | ping
+  | subscribe(meter: Name)
   | list_stages
   | list_outages(meter: Name)
   | change(Command)
@@ -21,6 +27,8 @@ pub fn parse(line: [u8]) -> Request {
   words = text.words().list()
   match words {
     ["LOGIN", role, token] => :sign_in(Role.from_name(role) else fail Rejection.unknown, token)
+    ["PING"] => :ping
+    ["SUBSCRIBE", meter] => :subscribe(parse_name(meter))
     ["STAGES"] => :list_stages
     ["OUTAGES", meter] => :list_outages(parse_name(meter))
     ["ANNOUNCE", start, end, stage] =>
@@ -38,8 +46,8 @@ pub fn parse(line: [u8]) -> Request {
 }
 
 fn is_command(word: Str) -> Bool {
-  word is "LOGIN" | "STAGES" | "OUTAGES" | "ANNOUNCE" | "TABLE" | "METER" | "RETIRE" | "EXEMPT"
-    | "UNEXEMPT"
+  word is "LOGIN" | "PING" | "SUBSCRIBE" | "STAGES" | "OUTAGES" | "ANNOUNCE" | "TABLE" | "METER"
+    | "RETIRE" | "EXEMPT" | "UNEXEMPT"
 }
 
 fn parse_name(word: Str) -> Name { Name.of(word) else fail Rejection.name }
@@ -95,5 +103,15 @@ pub fn format_periods(periods: [Period]) -> Text {
 pub fn format_outages(outages: Spans) -> Text {
   var text = "OK {outages.list.size}\n"
   for outage in outages.list { text.add("{outage}\n") }
+  text
+}
+
+// Returns an empty text if nothing has changed.
+pub fn format_changes(changes: Changes, now: Minute) -> Text {
+  if changes.size() == 0 { return "" }
+  var text = "UPDATE {calendar.format(now)} {changes.size()}\n"
+  for outage in changes.removed { text.add("REMOVE {outage}\n") }
+  for revision in changes.changed { text.add("CHANGE {revision.before} {revision.after}\n") }
+  for outage in changes.added { text.add("ADD {outage}\n") }
   text
 }

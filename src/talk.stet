@@ -10,9 +10,7 @@ import ./names { Name }
 import ./protocol
 import ./rejection { Rejection }
 import ./state { database }
-
-const max_line_size = 512
-const max_staff_line_size = 32 << 10  // enough for the largest rotation table
+import ./subscriber
 
 pub const options: listener.Options = listener.Options {
   idle_timeout: 5m,
@@ -25,7 +23,8 @@ pub fn handle_connection(edit connection: listener.Connection, tokens: access.To
   var caller: access.Staff? = none
   loop {
     connection.mark_idle()  // A shutdown doesn't wait for a connection that is between requests.
-    line = connection.read_line(if caller is none { max_line_size } else { max_staff_line_size })
+    max_size = if caller is none { protocol.max_line_size } else { protocol.max_staff_line_size }
+    line = connection.read_line(max_size)
     request = protocol.parse(line) catch reason {
       connection.send(protocol.format_rejection(reason))
 
@@ -42,6 +41,8 @@ pub fn handle_connection(edit connection: listener.Connection, tokens: access.To
 
         connection.send("OK\n")
       }
+      :ping => connection.send("PONG\n")
+      :subscribe(meter) => return subscriber.follow(edit connection, meter)
       :list_stages => connection.send(list_stages())
       :list_outages(meter) => connection.send(list_outages(meter))
       :change(command) => connection.send(reply_to_command(caller, command))
@@ -50,13 +51,13 @@ pub fn handle_connection(edit connection: listener.Connection, tokens: access.To
 }
 
 fn list_stages() -> Text {
-  now = calendar.minute_of(Clock.now())
+  now = calendar.now()
   protocol.format_periods(database.state().stages.periods.filter(period => period.span.end > now))
 }
 
 fn list_outages(meter: Name) -> Text {
   supply = database.state().supply(meter) else return protocol.format_rejection(:meter)
-  protocol.format_outages(supply.outages().not_over(calendar.minute_of(Clock.now())))
+  protocol.format_outages(supply.outages().not_over(calendar.now()))
 }
 
 fn reply_to_command(caller: access.Staff?, command: Command) -> Text {
