@@ -1,36 +1,73 @@
 // What one subscriber has been told, and what to tell it next.
-import ./calendar { Minute }
+import ./calendar { Minute, minutes_per_day }
 import ./changes { Changes }
 import ./spans { Span, Spans }
 
+// How many minutes before an outage its reminder is sent.
+pub type Lead = Int where 1 <= it <= 7 * minutes_per_day
+
 pub type Feed {
+  lead: Lead,
   // The subscriber's own list. It keeps outages that have ended until the next update is sent.
   pub readonly told: Spans,
+  // The starts that have had a reminder. A cut whose end moves doesn't need another.
+  reminded: Set<Minute> = Set(),
   updated_at: Minute,
 }
 
-pub fn Feed.new(outages: Spans, now: Minute) -> Feed {
-  Feed { told: outages.not_over(now), updated_at: now }
+pub data News { changes: Changes, reminders: List<Span> }
+
+pub fn Feed.new(lead: Lead, outages: Spans, now: Minute) -> Feed {
+  Feed { lead, told: outages.not_over(now), updated_at: now }
 }
 
 // Returns what the subscriber has to be told, which may be nothing. An outage that simply ends
-// isn't a change.
-pub fn Feed.update(edit self, outages: Spans, now: Minute) -> Changes {
+// isn't a change. Reminders come from here too, so that they can't be based on an older list.
+pub fn Feed.update(edit self, outages: Spans, now: Minute) -> News {
   claim every span: Span {
     was_told = (old @told).list.has(span) and span.end > now
     is_coming = outages.list.has(span) and span.end > now
-    result.withdraws(span) == (was_told and not is_coming)
-      and result.brings(span) == (is_coming and not was_told)
+    result.changes.withdraws(span) == (was_told and not is_coming)
+      and result.changes.brings(span) == (is_coming and not was_told)
       and (@told.list.has(span) and span.end > now) == is_coming
   }
 
+  // Nobody is reminded of a cut that has been cancelled, or that they haven't been told of.
+  claim every span in result.reminders { outages.list.has(span) and @told.list.has(span) }
+
+  // Each cut gets its reminder once the lead time is reached, unless it has had one or has begun.
+  claim every span in outages.list {
+    result.reminders.has(span)
+      == (span.start - @lead <= now < span.start and not (old @reminded).has(span.start))
+  }
+
+  // A reminder is remembered for exactly as long as a cut still starts then.
+  claim every start: Minute {
+    @reminded.has(start) == any span in outages.list {
+      span.start == start and ((old @reminded).has(start) or result.reminders.has(span))
+    }
+  }
+
+  // So the subscriber's task can't spin.
+  claim not @is_due(now)
+
   coming = outages.not_over(now)
-  news = changes.between(@told.not_over(now), coming)
-  if news.size() > 0 { @told = coming }
+  differences = changes.between(@told.not_over(now), coming)
+  if differences.size() > 0 { @told = coming }
+
+  reminders = outages.list.filter(outage => @needs_reminder(outage, now))
+  known = outages.list.filter(outage => @reminded.has(outage.start))
+  @reminded = Set.of((known + reminders).map(outage => outage.start))
   @updated_at = now
-  news
+  News { changes: differences, reminders }
+}
+
+fn Feed.needs_reminder(self, outage: Span, now: Minute) -> Bool {
+  now < outage.start <= now + @lead and not @reminded.has(outage.start)
 }
 
 // Whether there may be something to send, even though the outages are the same. If the clock was
 // set back, some that were left out as over may be coming after all.
-pub fn Feed.is_due(self, now: Minute) -> Bool { now < @updated_at }
+pub fn Feed.is_due(self, now: Minute) -> Bool {
+  now < @updated_at or @told.list.any(outage => @needs_reminder(outage, now))
+}

@@ -181,9 +181,9 @@ test "a subscriber gets its outages, and then only its own changes" {
   with_server(() => {
     load_tables()
     announce("2027-01-07T12:00 2027-01-09T00:00 2")
-    expect send("m1", "SUBSCRIBE m1")
+    expect send("m1", "SUBSCRIBE m1 30")
       == "OK 2\n2027-01-07T16:00 2027-01-07T18:30\n2027-01-07T22:00 2027-01-08T00:30"
-    expect send("m2", "SUBSCRIBE m2") == "OK 1\n2027-01-08T08:00 2027-01-08T10:30"
+    expect send("m2", "SUBSCRIBE m2 30") == "OK 1\n2027-01-08T08:00 2027-01-08T10:30"
 
     announce("2027-01-07T21:00 2027-01-08T05:00 3")
     expect receive("m1") == """
@@ -208,7 +208,7 @@ test "a subscriber gets its outages, and then only its own changes" {
 
     supply("RETIRE m1")
     expect receive("m1") == "BYE retired"
-    expect send("late", "SUBSCRIBE m1") == "ERR meter"
+    expect send("late", "SUBSCRIBE m1 30") == "ERR meter"
   })
 }
 
@@ -216,7 +216,7 @@ test "an outage that's under way keeps its start, and one that ends isn't a chan
   with_server(() => {
     load_tables()
     announce("2027-01-07T12:00 2027-01-09T00:00 2")
-    _ = send("m1", "SUBSCRIBE m1")
+    _ = send("m1", "SUBSCRIBE m1 30")
     set_clock("2027-01-08T00:10")
     announce("2027-01-08T00:10 2027-01-09T00:00 3")
     expect receive("m1") == """
@@ -234,7 +234,7 @@ test "outages that a fast clock hid are added once it's put right" {
     load_tables()
     announce("2027-01-07T12:00 2027-01-09T00:00 1")
     set_clock("2028-01-01T00:00")
-    expect send("m1", "SUBSCRIBE m1") == "OK 0"
+    expect send("m1", "SUBSCRIBE m1 30") == "OK 0"
     set_clock("2027-01-07T12:00")
     wait(1m)
     expect receive("m1") == "UPDATE 2027-01-07T12:00 1\nADD 2027-01-07T16:00 2027-01-07T18:30"
@@ -244,7 +244,7 @@ test "outages that a fast clock hid are added once it's put right" {
 test "a subscriber may ping, even in pieces, without holding up its feed" {
   with_server(() => {
     load_tables()
-    expect write_bytes("m1", "SUBSCRIBE m1\nPING\nPING\nPI", 1s).bytes() == "OK 0\nPONG\nPONG\n"
+    expect write_bytes("m1", "SUBSCRIBE m1 30\nPING\nPING\nPI", 1s).bytes() == "OK 0\nPONG\nPONG\n"
     announce("2027-01-07T12:00 2027-01-09T00:00 1")
     expect receive("m1") == "UPDATE 2027-01-07T12:00 1\nADD 2027-01-07T16:00 2027-01-07T18:30"
     expect send("m1", "NG") == "PONG"
@@ -255,12 +255,63 @@ test "a subscriber may ping, even in pieces, without holding up its feed" {
 test "a silent subscriber stays connected, and a shutdown doesn't wait for it" {
   with_server(() => {
     load_tables()
-    expect send("m1", "SUBSCRIBE m1") == "OK 0"
+    expect send("m1", "SUBSCRIBE m1 30") == "OK 0"
     wait(7m)
     since = checkpoint()
     send_sigterm()
     expect since.exit_codes() == [0] and checkpoint().at - since.at < 1000
     expect receive("m1") == "BYE shutdown"
+  })
+}
+
+// ## Reminders
+
+test "each subscriber gets one reminder, at its own lead time" {
+  with_server(() => {
+    load_tables()
+    announce("2027-01-07T12:00 2027-01-09T00:00 1")
+    _ = send("early", "SUBSCRIBE m1 30")
+    _ = send("late", "SUBSCRIBE m1 28")
+    expect send("never", "SUBSCRIBE m1 0") == "ERR lead"
+
+    set_clock("2027-01-07T15:28")
+    wait(118s)
+    expect receive("early") == ""
+    wait(1s)
+    expect receive("early") == "REMIND 2027-01-07T16:00 2027-01-07T18:30"
+    expect receive("late") == ""
+    wait(2m)
+    expect receive("late") == "REMIND 2027-01-07T16:00 2027-01-07T18:30"
+    expect receive("early") == ""
+  })
+}
+
+test "a cut that's cancelled just before its reminder gets none" {
+  with_server(() => {
+    load_tables()
+    announce("2027-01-07T12:00 2027-01-09T00:00 1")
+    _ = send("m1", "SUBSCRIBE m1 30")
+    set_clock("2027-01-07T15:29")
+    wait(59s)
+    match each(0..3) {
+      0 => announce("2027-01-07T15:00 2027-01-07T19:00 0")
+      1 => supply("EXEMPT meter m1 2027-01-07T15:00 2027-01-07T19:00")
+      else => supply("TABLE soweto")
+    }
+
+    wait(5m)
+    expect receive("m1") == "UPDATE 2027-01-07T15:29 1\nREMOVE 2027-01-07T16:00 2027-01-07T18:30"
+  })
+}
+
+test "a cut that's already within the lead time gets its reminder at once" {
+  with_server(() => {
+    load_tables()
+    expect send("before", "SUBSCRIBE m1 300") == "OK 0"
+    announce("2027-01-07T12:00 2027-01-09T00:00 1")
+    outage = "2027-01-07T16:00 2027-01-07T18:30"
+    expect receive("before") == "UPDATE 2027-01-07T12:00 1\nADD {outage}\nREMIND {outage}"
+    expect send("after", "SUBSCRIBE m1 300") == "OK 1\n{outage}\nREMIND {outage}"
   })
 }
 

@@ -4,6 +4,7 @@ import ./access { Role }
 import ./calendar { Minute, minutes_per_day }
 import ./changes { Changes }
 import ./commands { Command }
+import ./feed { Lead, News }
 import ./names { Name }
 import ./rejection { Rejection }
 import ./rotation { Rotation, Slot, SlotLength, SlotStart }
@@ -17,7 +18,7 @@ pub const max_staff_line_size = 32 << 10  // enough for the largest rotation tab
 pub type Request =
   | sign_in(Role, token: Text)
   | ping
-  | subscribe(meter: Name)
+  | subscribe(meter: Name, lead: Lead)
   | list_stages
   | list_outages(meter: Name)
   | change(Command)
@@ -28,7 +29,7 @@ pub fn parse(line: [u8]) -> Request {
   match words {
     ["LOGIN", role, token] => :sign_in(Role.from_name(role) else fail Rejection.unknown, token)
     ["PING"] => :ping
-    ["SUBSCRIBE", meter] => :subscribe(parse_name(meter))
+    ["SUBSCRIBE", meter, lead] => :subscribe(parse_name(meter), parse_lead(lead))
     ["STAGES"] => :list_stages
     ["OUTAGES", meter] => :list_outages(parse_name(meter))
     ["ANNOUNCE", start, end, stage] =>
@@ -71,6 +72,10 @@ fn parse_stage(word: Str) -> Stage {
   Stage.of(word.parse_digits(10) else fail Rejection.stage) else fail Rejection.stage
 }
 
+fn parse_lead(word: Str) -> Lead {
+  Lead.of(word.parse_digits(10) else fail Rejection.lead) else fail Rejection.lead
+}
+
 fn parse_rotation(words: [Str]) -> Rotation {
   var table = Rotation.new()
   for word in words {
@@ -106,8 +111,14 @@ pub fn format_outages(outages: Spans) -> Text {
   text
 }
 
-// Returns an empty text if nothing has changed.
-pub fn format_changes(changes: Changes, now: Minute) -> Text {
+// Returns an empty text if there's nothing to say.
+pub fn format_news(news: News, now: Minute) -> Text {
+  var text = format_changes(news.changes, now)
+  for outage in news.reminders { text.add("REMIND {outage}\n") }
+  text
+}
+
+fn format_changes(changes: Changes, now: Minute) -> Text {
   if changes.size() == 0 { return "" }
   var text = "UPDATE {calendar.format(now)} {changes.size()}\n"
   for outage in changes.removed { text.add("REMOVE {outage}\n") }

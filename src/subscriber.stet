@@ -3,17 +3,17 @@
 import server/listener { Connection, EndReason }
 import server/saved_state { Watch }
 import ./calendar
-import ./feed { Feed }
+import ./feed { Feed, Lead }
 import ./names { Name }
 import ./protocol
 import ./state { database }
 import ./supply { Supply }
 
 // Returns when the connection should be closed.
-pub fn follow(edit connection: Connection, meter: Name) {
+pub fn follow(edit connection: Connection, meter: Name, lead: Lead) {
   var supply =
     database.state().supply(meter) else return connection.send(protocol.format_rejection(:meter))
-  var feed = Feed.new(supply.outages(), calendar.now())
+  var feed = Feed.new(lead, supply.outages(), calendar.now())
   connection.send(protocol.format_outages(feed.told))
 
   loop {
@@ -26,7 +26,7 @@ pub fn follow(edit connection: Connection, meter: Name) {
 
     supply = database.state().supply(meter) else return connection.send("BYE retired\n")
     now = calendar.now()
-    connection.send(protocol.format_changes(feed.update(supply.outages(), now), now))
+    connection.send(protocol.format_news(feed.update(supply.outages(), now), now))
   }
 }
 

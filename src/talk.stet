@@ -42,7 +42,7 @@ pub fn handle_connection(edit connection: listener.Connection, tokens: access.To
         connection.send("OK\n")
       }
       :ping => connection.send("PONG\n")
-      :subscribe(meter) => return subscriber.follow(edit connection, meter)
+      :subscribe(meter, lead) => return subscriber.follow(edit connection, meter, lead)
       :list_stages => connection.send(list_stages())
       :list_outages(meter) => connection.send(list_outages(meter))
       :change(command) => connection.send(reply_to_command(caller, command))
