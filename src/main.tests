@@ -1,8 +1,10 @@
 // These tests run the real main on a simulated network, disk and clock.
+import random
 import time
 import server/scenarios {
   checkpoint, move_clock, power_loss, send_sigterm, start, wait, write_bytes,
 }
+import ./model { Display, Model, stamp }
 
 with scenarios
 
@@ -313,6 +315,50 @@ test "a cut that's already within the lead time gets its reminder at once" {
     expect receive("before") == "UPDATE 2027-01-07T12:00 1\nADD {outage}\nREMIND {outage}"
     expect send("after", "SUBSCRIBE m1 300") == "OK 1\n{outage}\nREMIND {outage}"
   })
+}
+
+// ## Against the model
+
+test "through random commands, every meter has the model's outages and reminders" {
+  var rng = random.new(each(0..12))
+  with_server(() => {
+    var expected = Model.new(), now = 0
+    set_clock(stamp(now))
+    for area in model.areas { supply(expected.load_table(edit rng, area)) }
+
+    leads = [1, 90, 600]
+    var displays = List.filled(3, Display.new()), reminded = List.filled(3, List<Int>())
+    for at, meter in model.meters {
+      supply(expected.place(edit rng, meter))
+      expect send(meter, "SUBSCRIBE {meter} {leads[at]}") == "OK 0"
+    }
+
+    for _ in 0..60 {
+      match rng.below(10) {
+        0 => supply(expected.load_table(edit rng, model.areas[rng.below(2)]))
+        1 => supply(expected.place(edit rng, model.meters[rng.below(3)]))
+        2 => supply(expected.exempt(edit rng))
+        3..=5 => now += [1, 29, 30, 60, 119, 120][rng.below(6)]
+        else => expect send("operator", expected.announce(edit rng)) == "OK"
+      }
+
+      set_clock(stamp(now))
+      for at, meter in model.meters {
+        // The ping makes the broker look at the clock, which has jumped.
+        reminders = displays[at].read(send(meter, "PING"))
+        coming = expected.outages(meter, now)
+        expect displays[at].outages.filter(((_, end)) => end > stamp(now)) == stamps(coming)
+
+        soon = coming.filter(((start, _)) => now < start <= now + leads[at])
+        expect reminders == stamps(soon.filter(((start, _)) => not reminded[at].has(start)))
+        reminded[at] = soon.map(((start, _)) => start)
+      }
+    }
+  })
+}
+
+fn stamps(outages: [(Int, Int)]) -> List<(Text, Text)> {
+  outages.map(((start, end)) => (stamp(start), stamp(end)))
 }
 
 // ## Signing in

@@ -1,0 +1,160 @@
+// A slow model of the broker, written from SPEC.md and README.md. It keeps every command, decides
+// each minute by itself, and calls none of the broker's code.
+import random { Rng }
+
+// Its world is four days around the end of a month, and its times are minutes since they began.
+const dates: List<Text> = ["2027-02-27", "2027-02-28", "2027-03-01", "2027-03-02", "2027-03-03"]
+const days_of_month = [26, 27, 28, 1, 2]  // from the day before the first
+const day_length = 1440
+const world_length = 4 * day_length
+
+pub const areas: List<Text> = ["north", "south"]
+pub const meters: List<Text> = ["a", "b", "c"]
+
+data Announcement { start: Int, end: Int, stage: Int }
+data Exemption { subject: Text, start: Int, end: Int, is_granted: Bool }
+data Turn { day: Int, start: Int, length: Int, stage: Int }
+
+pub type Model {
+  announcements: List<Announcement> = [],
+  exemptions: List<Exemption> = [],
+  tables: Map<Text, List<Turn>> = Map(),
+  homes: Map<Text, Text> = Map(),
+}
+
+pub fn Model.new() -> Model { Model {} }
+
+fn clock(minute: Int) -> Text {
+  "{(minute / 60 % 24).zero_pad(2)}:{(minute % 60).zero_pad(2)}"
+}
+
+pub fn stamp(minute: Int) -> Text { "{dates[minute / day_length]}T{clock(minute)}" }
+
+// ## The rules
+
+fn Model.is_exempt(self, subject: Str, minute: Int) -> Bool {
+  latest = @exemptions.last_where(it => it.subject == subject and it.start <= minute < it.end)
+  latest?.is_granted else false
+}
+
+fn Model.is_dark(self, meter: Str, minute: Int) -> Bool {
+  stage = @announcements.last_where(it => it.start <= minute < it.end)?.stage else 0
+  area = @homes.get(meter) else panic("the meter has been placed")
+  turns = @tables.get(area) else panic("the table has been loaded")
+  is_shed = turns.any(turn => {
+    index = days_of_month.find(turn.day) else return false
+    start = (index - 1) * day_length + turn.start
+    turn.stage <= stage and start <= minute < start + turn.length
+  })
+
+  is_shed and not @is_exempt("area {area}", minute) and not @is_exempt("meter {meter}", minute)
+}
+
+// Each unbroken run of dark minutes that hasn't ended, as its start and end.
+pub fn Model.outages(self, meter: Str, now: Int) -> List<(Int, Int)> {
+  var runs = List<(Int, Int)>(), start = 0
+  for minute in 0..=world_length {
+    if @is_dark(meter, minute) { continue }
+    if start < minute and now < minute { runs.push((start, minute)) }
+    start = minute + 1
+  }
+
+  runs
+}
+
+// ## Random commands
+// Each of these changes the model, and returns the line that does the same to the broker.
+
+// Mostly an even hour, so that things often touch, and sometimes a minute more.
+fn random_minute(edit rng: Rng, limit: Int) -> Int {
+  120 * rng.below(limit / 120) + (if rng.below(5) == 0 { 1 } else { 0 })
+}
+
+fn random_period(edit rng: Rng) -> (Int, Int) {
+  start = random_minute(edit rng, world_length)
+  (start, min(start + max(random_minute(edit rng, 2 * day_length), 1), world_length))
+}
+
+pub fn Model.announce(edit self, edit rng: Rng) -> Text {
+  (start, end) = random_period(edit rng)
+  stage = rng.below(5)
+  @announcements.push(Announcement { start, end, stage })
+  "ANNOUNCE {stamp(start)} {stamp(end)} {stage}"
+}
+
+pub fn Model.load_table(edit self, edit rng: Rng, area: Str) -> Text {
+  var turns = List<Turn>(), line = "TABLE {area}"
+  for _ in 0..30 {
+    day = [26, 27, 28, 29, 31, 1, 2][rng.below(7)]
+    start = random_minute(edit rng, day_length)
+    length = [119, 120, 150, 240][rng.below(4)]
+    stage = 1 + rng.below(4)
+    turns.push(Turn { day, start, length, stage })
+    line.add(" {day}/{clock(start)}-{clock(start + length)}/{stage}")
+  }
+
+  @tables[area] = turns
+  line
+}
+
+pub fn Model.place(edit self, edit rng: Rng, meter: Str) -> Text {
+  area = areas[rng.below(areas.size)]
+  @homes[meter] = area
+  "METER {meter} {area}"
+}
+
+pub fn Model.exempt(edit self, edit rng: Rng) -> Text {
+  subjects = areas.map(area => "area {area}") + meters.map(meter => "meter {meter}")
+  subject = subjects[rng.below(subjects.size)]
+  (start, end) = random_period(edit rng)
+  is_granted = rng.below(2) == 0
+  @exemptions.push(Exemption { subject, start, end, is_granted })
+  "{if is_granted { "EXEMPT" } else { "UNEXEMPT" }} {subject} {stamp(start)} {stamp(end)}"
+}
+
+// ## A meter's side of the protocol
+
+// Its times are as they're written, which sort in order of time.
+pub type Display { pub readonly outages: List<(Text, Text)> = [] }
+
+pub fn Display.new() -> Display { Display {} }
+
+// Follows the lines of a feed, and returns the outages that it was reminded of. The test fails if
+// outages overlap after any line, or if an update brings back what it took away.
+pub fn Display.read(edit self, text: Str) -> List<(Text, Text)> {
+  var reminders = List<(Text, Text)>(), removed = List<(Text, Text)>()
+  for line in text.lines() {
+    match line.words().list() {
+      ["PONG"] | ["OK", _] => {}
+      ["UPDATE", now, count] => {
+        expect count != "0"
+        @outages.retain(((_, end)) => end > now)
+        removed.clear()
+      }
+      ["REMOVE", start, end] => removed.push(@remove(start, end))
+      ["CHANGE", old_start, old_end, start, end] => {
+        removed.push(@remove(old_start, old_end))
+        @add(start, end, removed)
+      }
+      ["REMIND", start, end] => {
+        expect @outages.has((start, end))
+        reminders.push((start, end))
+      }
+      ["ADD", start, end] | [start, end] => @add(start, end, removed)
+      else => panic("a feed can't have the line {line}")
+    }
+  }
+
+  @outages.sort()
+  reminders
+}
+
+fn Display.remove(edit self, start: Str, end: Str) -> (Text, Text) {
+  @outages.remove(@outages.find((start, end)) else panic("there's no outage {start} {end}"))
+}
+
+fn Display.add(edit self, start: Str, end: Str, removed: [(Text, Text)]) {
+  expect not removed.has((start, end))
+  expect @outages.all(other => other.1 <= start or end <= other.0)
+  @outages.push((start, end))
+}
