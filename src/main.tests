@@ -1,8 +1,9 @@
 // These tests run the real main on a simulated network, disk and clock.
 import random
+import tasks
 import time
 import server/scenarios {
-  checkpoint, move_clock, power_loss, send_sigterm, start, wait, write_bytes,
+  checkpoint, move_clock, power_loss, send_sigterm, set_disk_fault, start, wait, write_bytes,
 }
 import ./model { Display, Model, stamp }
 
@@ -402,7 +403,107 @@ test "a wrong token, or another role's, closes the connection" {
   })
 }
 
+// ## Races and failures
+
+test "when several clients act at once, each subscriber ends up with the saved outages" {
+  with_server(() => {
+    load_tables()
+    expect send("second operator", "LOGIN operator {operator_token}") == "OK"
+    first_lines = send("early", "SUBSCRIBE m1 30")
+    requests: List<(Text, Text)> = [
+      ("late", "SUBSCRIBE m1 30"),
+      ("operator", "ANNOUNCE 2027-01-07T12:00 2027-01-09T00:00 4"),
+      ("second operator", "ANNOUNCE 2027-01-07T18:00 2027-01-09T00:00 2"),
+      ("supplier", "EXEMPT meter m1 2027-01-07T16:00 2027-01-07T17:00"),
+    ]
+    replies = simulate(only: [], () => tasks.map(requests, ((client, line)) => send(client, line)))
+    expect replies[1..].all(reply => reply == "OK")
+
+    saved = send("anyone", "OUTAGES m1")
+    expect saved == "OK 2\n2027-01-07T17:00 2027-01-07T20:30\n2027-01-07T22:00 2027-01-08T02:30"
+      or saved == "OK 2\n2027-01-07T17:00 2027-01-07T18:30\n2027-01-07T22:00 2027-01-08T00:30"
+    expect outages_after([first_lines, receive("early")]) == outages_after([saved])
+    expect outages_after([replies[0], receive("late")]) == outages_after([saved])
+  })
+}
+
+fn outages_after(texts: [Text]) -> List<(Text, Text)> {
+  var display = Display.new()
+  for text in texts { expect display.read(text).is_empty() }
+  display.outages
+}
+
+test "a subscriber that stops reading delays nobody, and misses a cancelled cut's reminder" {
+  with_server(() => {
+    var table = "TABLE busy"
+    for day in 1..=31 {
+      for hour in 0..24 {
+        table.add(" {day}/{hour.zero_pad(2)}:40-{hour.zero_pad(2)}:50/1")
+      }
+    }
+
+    supply(table)
+    supply("METER m1 busy")
+    expect send("stalled", "SUBSCRIBE m1 39") == "OK 0"
+    set_clock("2027-01-07T12:00")
+    wait(30s)
+
+    // This update is more than the connection holds, so it's still being sent at 12:01.
+    announce("2027-01-07T12:00 2027-04-07T00:00 1")
+    wait(40s)
+    announce("2027-01-07T12:00 2027-04-07T00:00 0")
+    expect send("prompt", "SUBSCRIBE m1 39") == "OK 0"
+
+    lines = receive("stalled")
+    expect lines.size > 2 * (64 << 10)
+    expect outages_after([lines]) == []
+  })
+}
+
+test "nobody hears of a change that can't be saved" {
+  with_server(() => {
+    load_tables()
+    expect send("m1", "SUBSCRIBE m1 300") == "OK 0"
+    set_disk_fault(:full)
+    expect send("operator", "ANNOUNCE 2027-01-07T12:00 2027-01-09T00:00 4") == "ERR down"
+    expect receive("m1") == ""
+
+    set_disk_fault(:ok)
+    announce("2027-01-08T02:00 2027-01-09T00:00 4")
+    expect receive("m1") == "UPDATE 2027-01-07T12:00 1\nADD 2027-01-08T02:00 2027-01-08T02:30"
+  })
+}
+
+// This runs many times, with a crash, a power loss, a full disk or a failed sync at each step.
+test "whatever fails, a cancellation is kept if it was confirmed, and not if it was refused" {
+  with_server(() => {
+    load_tables()
+    supply("EXEMPT area soweto 2027-01-07T16:00 2027-01-07T17:00")
+    supply("EXEMPT meter m1 2027-01-07T18:00 2027-01-07T19:00")
+    announce("2027-01-07T12:00 2027-01-09T00:00 1")
+    reply = simulate(() => {
+      write_bytes("operator", "ANNOUNCE 2027-01-07T17:30 2027-01-09T00:00 0\n", 10s).bytes()
+    })
+
+    outages = send("anyone", "OUTAGES m1")
+    was_saved = outages == "OK 1\n2027-01-07T17:00 2027-01-07T17:30"
+    was_dropped = outages == "OK 1\n2027-01-07T17:00 2027-01-07T18:00"
+    expect (was_saved and reply != "ERR down\n") or (was_dropped and reply != "OK\n")
+  })
+}
+
 // ## Connections
+
+test "a line that's too long closes the connection, before or after subscribing" {
+  with_server(() => {
+    load_tables()
+    expect send("m1", "SUBSCRIBE m1 30") == "OK 0"
+    for client in ["stranger", "m1"] {
+      reply = write_bytes(client, "x".repeat(600), 1s)
+      expect reply.bytes() == "BYE too_long\n" and reply.is_closed()
+    }
+  })
+}
 
 test "a line that isn't a command closes the connection, and the lines after it aren't run" {
   with_server(() => {
