@@ -1,0 +1,138 @@
+#!/usr/bin/env python3
+"""Runs the built broker with many subscribers, at its largest sizes, and through a kill.
+
+PROGRAM is the program, PORT is a free port, and SUBSCRIBERS may say how many meters connect.
+"""
+import os
+import socket
+import subprocess
+import time
+from contextlib import contextmanager
+from datetime import datetime, timedelta, timezone
+
+PORT = int(os.environ["PORT"])
+SUBSCRIBERS = int(os.environ.get("SUBSCRIBERS", 500))
+TOKENS = {"operator": "operator-0123456789abcdef", "supplier": "supplier-0123456789abcdef"}
+DAY = 1440
+
+# Everything happens from the day after tomorrow, so no outage begins during the run.
+FIRST_DAY = datetime.now(timezone(timedelta(hours=2))).replace(hour=0, minute=0) + timedelta(days=2)
+
+
+def span(start, end):
+    return " ".join(f"{FIRST_DAY + timedelta(minutes=at):%Y-%m-%dT%H:%M}" for at in (start, end))
+
+
+def table(area, slots):
+    return f"TABLE {area} " + " ".join(f"{day}/{slot}" for day in range(1, 32) for slot in slots)
+
+
+class Client:
+    def __init__(self, role=None):
+        self.socket = socket.create_connection(("127.0.0.1", PORT), timeout=60)
+        self.input = self.socket.makefile()
+        if role:
+            self.run(f"LOGIN {role} {TOKENS[role]}")
+
+    def send(self, *lines):
+        self.socket.sendall("".join(line + "\n" for line in lines).encode())
+
+    def line(self):
+        return self.input.readline().rstrip("\n")
+
+    def run(self, *commands):
+        self.send(*commands)
+        for command in commands:
+            reply = self.line()
+            assert reply == "OK", (command[:80], reply)
+
+    def listing(self, word):
+        header = self.line().split()
+        assert header[0] == word, header
+        return [self.line() for _ in range(int(header[-1]))]
+
+
+@contextmanager
+def broker():
+    tokens = {f"{role.upper()}_TOKENS": f"test:{token}" for role, token in TOKENS.items()}
+    command = [os.environ["PROGRAM"], "--listen", f"127.0.0.1:{PORT}"]
+    process = subprocess.Popen(command, env=os.environ | tokens, stdout=subprocess.PIPE)
+    try:
+        assert process.stdout.readline().startswith(b"listening on")
+        yield process
+    finally:
+        process.kill()
+        process.wait()
+
+
+@contextmanager
+def timed(what):
+    start = time.monotonic()
+    yield
+    print(f"{what}: {time.monotonic() - start:.2f} s", flush=True)
+
+
+def subscribe_many(operator, supplier):
+    supplier.run(table("town", ["06:00-08:30/1", "14:00-16:30/2", "22:00-00:30/3"]))
+    with timed(f"placing {SUBSCRIBERS} meters"):
+        supplier.run(*(f"METER m{n} town" for n in range(SUBSCRIBERS)))
+    meters = []
+    for n in range(SUBSCRIBERS):
+        meters.append(Client())
+        meters[n].send(f"SUBSCRIBE m{n} 30")
+        assert meters[n].listing("OK") == []
+
+    added = [f"ADD {span(day * DAY + 360, day * DAY + 510)}" for day in range(7)]
+    with timed(f"a week's cuts to {SUBSCRIBERS} subscribers"):
+        operator.run(f"ANNOUNCE {span(0, 7 * DAY)} 1")
+        for meter in meters:
+            assert meter.listing("UPDATE") == added
+    return meters
+
+
+def fill_quotas(operator, supplier):
+    """Returns the outages of the meter "comb", which is off for 20 minutes of each half hour."""
+    starts = [f"{half // 2:02}:{half % 2 * 30:02}" for half in range(48)]
+    ends = [f"{half // 2:02}:{half % 2 * 30 + 20:02}" for half in range(48)]
+    supplier.run(table("comb", [f"{start}-{end}/10" for start, end in zip(starts, ends)]))
+    supplier.run("METER comb comb")
+
+    # With this table, every slot overlaps every period, which is the most work.
+    supplier.run(table("dark", ["00:00-24:00/10"] * 48), "METER dark dark")
+
+    with timed("2,000 announcements and 4,000 exemptions"):
+        operator.run(f"ANNOUNCE {span(0, 88 * DAY)} 16")
+        operator.run(*(f"ANNOUNCE {span(at * 60, at * 60 + 60)} 10" for at in range(1999)))
+        for name in ["comb", "dark"]:
+            for kind, offset in [("area", 0), ("meter", 30)]:
+                minutes = (at * 60 + offset for at in range(1000))
+                supplier.run(*(f"EXEMPT {kind} {name} {span(at, at + 5)}" for at in minutes))
+    return [span(at * 30 + (5 if at < 2000 else 0), at * 30 + 20) for at in range(88 * 48)]
+
+
+def main():
+    with broker():
+        operator, supplier = Client("operator"), Client("supplier")
+        for meter in subscribe_many(operator, supplier):
+            meter.input.close()
+            meter.socket.close()
+        outages = fill_quotas(operator, supplier)
+
+    with broker() as process:  # The first one was killed.
+        comb, dark = Client(), Client()
+        with timed("the most outages"):
+            comb.send("SUBSCRIBE comb 30")
+            assert comb.listing("OK") == outages
+        with timed("the most work for one meter"):
+            dark.send("SUBSCRIBE dark 30")
+            assert len(dark.listing("OK")) == 2000
+
+        Client("operator").run(f"ANNOUNCE {span(0, 88 * DAY)} 0")
+        assert comb.listing("UPDATE") == [f"REMOVE {outage}" for outage in outages]
+
+        process.terminate()
+        assert comb.line() == "BYE shutdown"
+        assert process.wait(10) == 0
+
+
+main()
