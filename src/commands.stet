@@ -1,5 +1,6 @@
 // The requests that change saved data. `run` is the only way to make a change.
 import server/rules
+import server/saved_state
 import ./access { Role, Staff }
 import ./calendar { Minute }
 import ./names { Name }
@@ -24,6 +25,11 @@ fn Command.role(self) -> Role {
 
 // Returns once the change is on disk.
 pub fn run(caller: Staff?, command: Command) {
+  // Only an operator's announcement, and only a supplier's other commands, reach the store.
+  spec is_allowed =
+    caller is some(staff) and (staff.role is :operator) == (command is :announce(_, _))
+  claim if not is_allowed { saved_state.Database.change never called }
+
   name = access.require_role(caller, command.role())
   database.change(rules.no_caller(), (state, tx) => {
     apply(edit state, command, calendar.minute_of(tx.now))

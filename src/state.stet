@@ -7,7 +7,7 @@ import ./names { Name }
 import ./rejection { Rejection }
 import ./rotation { Rotation }
 import ./spans { Span, Spans }
-import ./stages { Stage, Stages }
+import ./stages { ActiveStage, reaches, Stage, Stages }
 import ./supply { Supply }
 
 // These quotas bound the work of finding one meter's outages.
@@ -98,6 +98,22 @@ fn edit_exemptions(edit exemptions: Spans, span: Span, is_exempt: Bool, now: Min
 // ## Stages
 
 pub fn State.announce(edit self, span: Span, stage: Stage, now: Minute) {
+  // Forgetting the distant past disturbs no minute that could still be announced.
+  claim if succeeds {
+    every minute: Int {
+      every level: ActiveStage {
+        if minute >= now - history_kept {
+          reaches(@stages.periods, minute, level)
+            == if span.covers(minute) {
+              stage >= level
+            } else {
+              reaches(old @stages.periods, minute, level)
+            }
+        }
+      }
+    }
+  }
+
   if span.start < now - history_kept or span.end > now + max_notice { fail Rejection.range }
   if distant_past(now) is some(past) { @stages.announce(past, 0) }
   @stages.announce(span, stage)
