@@ -14,3 +14,20 @@ SPEC.md is a brief, so these are decisions that the owner may want to change.
 5. I get one reminder for each cut, at my lead time, and never one for a cut that has been cancelled.
 6. Only an operator can announce a stage, and only a supplier can change tables, meters and exemptions.
 7. What the broker has confirmed survives a crash or a power failure.
+
+## Other rules
+- A change of stage takes effect at its own minute, even in the middle of a slot. No time is added for switching.
+- A slot belongs to the day on which it starts, and a short month skips the table's last days.
+- "Newest" means the last to be saved. An announcement that's sent again counts as new, so check `STAGES` before repeating one that may have been saved.
+- `STAGES` lists what's left of each announcement, without joining neighbors at the same stage.
+- An outage that's under way is still a coming one, and keeps its real start. If it's cut short so that it's already over, it's removed. One that simply ends causes no message.
+- A new table, or a meter's move, applies to the past too, so it can change the start of an outage that's under way.
+- Stages and exemptions over a week old are forgotten at the next change to them. That can move the start of an outage that has lasted over a week, which is sent as a change.
+- An outage is changed if it overlaps just one new outage, which overlaps no other old one. Otherwise, as when it's split or joined, it's removed and others are added.
+- A subscriber that falls behind gets one update for several changes. A reminder that was already on its way when its cut was cancelled is followed by the removal.
+- A cut that's already within the lead time when it's announced, or when the meter subscribes, gets its reminder at once. One that has begun gets none.
+- A cut gets a new reminder if its start moves, or if it's removed and later restored, but not if only its end moves.
+- A meter's exemptions go with it when it moves. An area's outlast its table, and can't be withdrawn for just one meter.
+- A `TABLE` with no slots leaves the area without cuts. Areas are never removed.
+- Any supplier may change any area or meter, and any operator may override any other. Each announcement is logged with its operator's name.
+- A meter may have several feeds at once, each with its own lead time.
