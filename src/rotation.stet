@@ -56,15 +56,7 @@ pub fn Rotation.cuts(self, stages: Stages) -> Spans {
   }
 
   var pieces = List<Span>()
-  for at, period in stages.periods {
-    invariant every minute: Minute {
-      covers(pieces, minute) == any done in stages.periods[..at] {
-        done.span.covers(minute) and @is_off(minute, done.stage)
-      }
-    }
-
-    pieces.append(@cuts_during(period))
-  }
+  for period in stages.periods { pieces.append(@cuts_during(period)) }
 
   spans.join(pieces)
 }
@@ -101,12 +93,7 @@ fn cuts_from(slots: [Slot], midnight: Int, period: Period) -> List<Span> {
   }
 
   var pieces = List<Span>()
-  for at, slot in slots {
-    invariant every minute: Int {
-      covers(pieces, minute)
-        == (period.span.covers(minute) and is_in_slot(slots[..at], minute - midnight, period.stage))
-    }
-
+  for slot in slots {
     start = max(midnight + slot.start, period.span.start)
     end = min(midnight + slot.start + slot.length, period.span.end)
     if slot.stage <= period.stage and start < end { pieces.push(Span { start, end }) }

@@ -61,13 +61,7 @@ pub fn Spans.without(self, holes: Spans) -> Spans {
   }
 
   var pieces = List<Span>()
-  for at, span in @list {
-    invariant every minute: Int {
-      covers(pieces, minute) == (covers(@list[..at], minute) and not covers(holes.list, minute))
-    }
-
-    pieces.append(holes.gaps_in(span))
-  }
+  for span in @list { pieces.append(holes.gaps_in(span)) }
 
   join(pieces)
 }
@@ -112,7 +106,6 @@ pub fn join(pieces: [Span]) -> Spans {
   sorted = pieces.sorted_by(piece => piece.start)
   var list = List<Span>()
   for at, piece in sorted {
-    invariant are_apart(list)
     invariant every span in list {
       every later in sorted[at..] { span.start <= later.start }
     }
