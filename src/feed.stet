@@ -18,6 +18,11 @@ pub type Feed {
 pub data News { changes: Changes, reminders: List<Span> }
 
 pub fn Feed.new(lead: Lead, outages: Spans, now: Minute) -> Feed {
+  claim result.lead == lead and result.reminded.is_empty()
+  claim every span: Span {
+    result.told.list.has(span) == (outages.list.has(span) and span.end > now)
+  }
+
   Feed { lead, told: outages.not_over(now), updated_at: now }
 }
 
@@ -32,10 +37,14 @@ pub fn Feed.update(edit self, outages: Spans, now: Minute) -> News {
       and (@told.list.has(span) and span.end > now) == is_coming
   }
 
+  // Nothing counts as told unless an update is sent.
+  claim if result.changes.size() == 0 { @told == old @told }
+
   // Nobody is reminded of a cut that has been cancelled, or that they haven't been told of.
   claim every span in result.reminders { outages.list.has(span) and @told.list.has(span) }
 
-  // Each cut gets its reminder once the lead time is reached, unless it has had one or has begun.
+  // Each cut gets one reminder once the lead time is reached, unless it has had one or has begun.
+  claim @lead == old @lead and spans.are_apart(result.reminders)
   claim every span in outages.list {
     result.reminders.has(span)
       == (span.start - @lead <= now < span.start and not (old @reminded).has(span.start))
