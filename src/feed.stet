@@ -64,11 +64,20 @@ pub fn Feed.update(edit self, outages: Spans, now: Minute) -> News {
   differences = changes.between(@told.not_over(now), coming)
   if differences.size() > 0 { @told = coming }
 
-  reminders = outages.list.filter(outage => @needs_reminder(outage, now))
+  reminders = @reminders_due(outages, now)
   known = outages.list.filter(outage => @reminded.has(outage.start))
   @reminded = Set.of((known + reminders).map(outage => outage.start))
   @updated_at = now
   News { changes: differences, reminders }
+}
+
+fn Feed.reminders_due(self, outages: Spans, now: Minute) -> List<Span> {
+  claim spans.are_apart(result)
+  claim every span: Span {
+    result.has(span) == (outages.list.has(span) and @needs_reminder(span, now))
+  }
+
+  outages.list.filter(outage => @needs_reminder(outage, now))
 }
 
 fn Feed.needs_reminder(self, outage: Span, now: Minute) -> Bool {
