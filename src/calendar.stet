@@ -17,7 +17,9 @@ pub fn minute_of(moment: Moment) -> Minute {
 
 pub fn now() -> Minute { minute_of(Clock.now()) }
 
-pub fn until_next_minute(moment: Moment) -> Duration {
+// How much of `minute` is left at `moment`. That's nothing if the clock has left that minute.
+pub fn time_left_in(minute: Minute, moment: Moment) -> Duration {
+  if minute_of(moment) != minute { return 0s }
   1m - Duration.from_ms(moment.ms().floor_mod(60_000))
 }
 

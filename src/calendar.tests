@@ -27,3 +27,9 @@ test "anything but a whole local minute is refused" {
   )
   expect parse(text) is none
 }
+
+test "once a minute is over, none of it is left" {
+  last = time.parse("2027-01-07T21:59:59.999Z") else panic("it's a valid time")
+  expect time_left_in(minute_of(last), last) == 1ms
+  expect time_left_in(minute_of(last), last + 1ms) == 0s
+}

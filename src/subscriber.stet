@@ -2,7 +2,7 @@
 // compares what it has sent with the saved state, so a slow subscriber skips ahead.
 import server/listener { Connection, EndReason }
 import server/saved_state { Watch }
-import ./calendar
+import ./calendar { Minute }
 import ./feed { Feed, Lead }
 import ./names { Name }
 import ./protocol
@@ -18,8 +18,10 @@ pub fn follow(edit connection: Connection, meter: Name, lead: Lead) {
 
   loop {
     news = watch(meter, supply)
-    while not news.is_due() and not feed.is_due(calendar.now()) {
-      line = read_line_this_minute(edit connection, news) else continue
+    loop {
+      minute = calendar.now()
+      if news.is_due() or feed.is_due(minute) { break }
+      line = read_line_during(edit connection, minute, news) else continue
       if line != "PING" { return connection.send(protocol.format_rejection(:unknown)) }
       connection.send("PONG\n")
     }
@@ -38,11 +40,11 @@ fn watch(meter: Name, seen: Supply) -> Watch {
   }
 }
 
-// Returns none if there's news, or the next minute begins, before a whole line has arrived.
-fn read_line_this_minute(edit connection: Connection, news: Watch) -> List<u8>? {
+// Returns none if there's news, or `minute` is over, before a whole line has arrived.
+fn read_line_during(edit connection: Connection, minute: Minute, news: Watch) -> List<u8>? {
   connection.flush()
   connection.mark_idle()
-  timeout = calendar.until_next_minute(Clock.now())
+  timeout = calendar.time_left_in(minute, Clock.now())
   if connection.wait_for_more_input_or(news.key, timeout, () => news.is_due()) is not :input {
     return none
   }
