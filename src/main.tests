@@ -10,11 +10,12 @@ import ./model { Display, Model, stamp }
 with scenarios
 
 const operator_token = "operator-0123456789abcdef"
+const second_operator_token = "operator-fedcba9876543210"
 const supplier_token = "supplier-0123456789abcdef"
 
 // Starts the server at noon, local time, on 7 January 2027, with its staff signed in.
 fn with_server(scenario: fn()) {
-  operators = "OPERATOR_TOKENS=olga:{operator_token}"
+  operators = "OPERATOR_TOKENS=olga:{operator_token},omar:{second_operator_token}"
   suppliers = "SUPPLIER_TOKENS=sipho:{supplier_token}"
   scenarios.run(main, settings: ["--listen", "127.0.0.1:8090", operators, suppliers], () => {
     set_clock("2027-01-07T12:00")
@@ -89,6 +90,25 @@ test "a bad announcement is refused, and changes nothing" {
   })
 }
 
+test "each announcement that's saved is logged once, with its operator's name" {
+  with_server(() => {
+    expect send("second operator", "LOGIN operator {second_operator_token}") == "OK"
+    since = checkpoint()
+    announce("2027-01-07T16:00 2027-01-08T05:00 4")
+    expect send("operator", "ANNOUNCE 2026-01-07T16:00 2027-01-08T05:00 5") == "ERR range"
+    expect send("supplier", "ANNOUNCE 2027-01-07T16:00 2027-01-08T05:00 6") == "ERR denied"
+    set_disk_fault(:full)
+    expect send("operator", "ANNOUNCE 2027-01-07T16:00 2027-01-08T05:00 7") == "ERR down"
+    set_disk_fault(:ok)
+    expect send("second operator", "ANNOUNCE 2027-01-07T18:00 2027-01-07T20:00 0") == "OK"
+
+    expect since.log_lines().filter(line => line.contains("announced")) == [
+      `"olga" announced stage 4 for "2027-01-07T16:00 2027-01-08T05:00"`,
+      `"omar" announced stage 0 for "2027-01-07T18:00 2027-01-07T20:00"`,
+    ]
+  })
+}
+
 test "a confirmed announcement survives a power failure" {
   with_server(() => {
     announce("2027-01-07T16:00 2027-01-08T05:00 4")
@@ -116,6 +136,23 @@ test "a meter's outages follow its area's table" {
     expect send("anyone", "OUTAGES m1") == "OK 0"
     supply("RETIRE m1")
     expect send("anyone", "OUTAGES m1") == "ERR meter"
+  })
+}
+
+test "an outage is listed until the minute that it ends" {
+  with_server(() => {
+    load_tables()
+    announce("2027-01-07T12:00 2027-01-09T00:00 2")
+    night = "2027-01-07T22:00 2027-01-08T00:30"
+    for (now, listing) in [
+      ("2027-01-07T18:29", "OK 2\n2027-01-07T16:00 2027-01-07T18:30\n{night}"),
+      ("2027-01-07T18:30", "OK 1\n{night}"),
+      ("2027-01-08T00:30", "OK 0"),
+    ] {
+      set_clock(now)
+      expect send("anyone", "OUTAGES m1") == listing
+      expect send("feed from {now}", "SUBSCRIBE m1 1") == listing
+    }
   })
 }
 
@@ -165,6 +202,29 @@ test "exemptions outlast a new table and a move" {
     supply("TABLE langa 8/08:00-11:00/1")
     supply("METER m1 langa")
     expect send("anyone", "OUTAGES m1") == "OK 1\n2027-01-08T09:00 2027-01-08T10:00"
+  })
+}
+
+test "an exemption that ended under a week ago still says when the outage after it began" {
+  with_server(() => {
+    subject = each("area dark", "meter m1")
+    supply("TABLE dark {List.filled_by(31, at => "{at + 1}/00:00-24:00/1").join(" ")}")
+    supply("METER m1 dark")
+    announce("2027-01-07T00:00 2027-02-01T00:00 1")
+    supply("EXEMPT {subject} 2027-01-07T12:00 2027-01-07T13:00")
+
+    // This is the last minute at which any of the exemption is kept.
+    set_clock("2027-01-14T12:59")
+    expect send("m1", "SUBSCRIBE m1 30") == "OK 1\n2027-01-07T13:00 2027-02-01T00:00"
+    supply("EXEMPT {subject} 2027-03-01T00:00 2027-03-02T00:00")
+    expect receive("m1") == ""
+
+    set_clock("2027-01-14T13:00")
+    supply("UNEXEMPT {subject} 2027-03-01T00:00 2027-03-02T00:00")
+    expect receive("m1") == """
+      UPDATE 2027-01-14T13:00 1
+      CHANGE 2027-01-07T13:00 2027-02-01T00:00 2027-01-07T00:00 2027-02-01T00:00
+      """
   })
 }
 
@@ -286,6 +346,22 @@ test "each subscriber gets one reminder, at its own lead time" {
     wait(2m)
     expect receive("late") == "REMIND 2027-01-07T16:00 2027-01-07T18:30"
     expect receive("early") == ""
+  })
+}
+
+test "a lead time may be a week, and no more" {
+  with_server(() => {
+    supply("TABLE soweto 14/12:01-14:00/1")
+    supply("METER m1 soweto")
+    announce("2027-01-07T12:00 2027-01-15T00:00 1")
+    for lead in ["10081", "-1", "30m", "99999999999999999999"] {
+      expect send("m1", "SUBSCRIBE m1 {lead}") == "ERR lead"
+    }
+
+    outage = "2027-01-14T12:01 2027-01-14T14:00"
+    expect send("m1", "SUBSCRIBE m1 10080") == "OK 1\n{outage}"
+    wait(1m)
+    expect receive("m1") == "REMIND {outage}"
   })
 }
 
@@ -493,6 +569,19 @@ test "whatever fails, a cancellation is kept if it was confirmed, and not if it 
 }
 
 // ## Connections
+
+test "a connection that isn't a feed is closed after five silent minutes" {
+  with_server(() => {
+    for client in ["silent", "pinging"] { expect send(client, "PING") == "PONG" }
+    wait(297s)
+    expect send("pinging", "PING") == "PONG"
+    expect receive("silent") == ""
+    wait(3s)
+    goodbye = write_bytes("silent", "", 1s)
+    expect goodbye.bytes() == "BYE idle\n" and goodbye.is_closed()
+    expect send("pinging", "PING") == "PONG"
+  })
+}
 
 test "a line that's too long closes the connection, before or after subscribing" {
   with_server(() => {
