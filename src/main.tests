@@ -3,7 +3,8 @@ import random
 import tasks
 import time
 import server/scenarios {
-  checkpoint, move_clock, power_loss, send_sigterm, set_disk_fault, start, wait, write_bytes,
+  checkpoint, close, count_writes_containing, move_clock, power_loss, send_sigterm, set_disk_fault,
+  start, wait, write_bytes,
 }
 import ./model { Display, Model, stamp }
 
@@ -77,6 +78,7 @@ test "a bad announcement is refused, and changes nothing" {
       ("2027-01-07T16:00 2027-01-07T18:00", "ERR args"),
       ("2027-01-07T16:00 2027-01-07T16:00 1", "ERR time"),
       ("2027-01-07T16:00 tomorrow 1", "ERR time"),
+      ("today 2027-01-07T18:00 1", "ERR time"),
       ("2027-01-07T16:00 2027-01-07T18:00 17", "ERR stage"),
       ("2027-01-07T16:00 2027-01-07T18:00 -1", "ERR stage"),
       ("2026-12-31T11:59 2027-01-07T18:00 1", "ERR range"),
@@ -153,6 +155,17 @@ test "an outage is listed until the minute that it ends" {
       expect send("anyone", "OUTAGES m1") == listing
       expect send("feed from {now}", "SUBSCRIBE m1 1") == listing
     }
+  })
+}
+
+test "a name has up to 64 characters, and its case matters" {
+  with_server(() => {
+    name = "AZaz09-_.".pad_end(64, 'x')
+    supply("TABLE {name}")
+    supply("METER {name} {name}")
+    expect send("anyone", "OUTAGES {name}") == "OK 0"
+    expect send("anyone", "OUTAGES {name.lower_ascii()}") == "ERR meter"
+    expect send("anyone", "OUTAGES {name}x") == "ERR name"
   })
 }
 
@@ -479,6 +492,43 @@ test "a wrong token, or another role's, closes the connection" {
   })
 }
 
+test "a connection has just the role that it last signed in with, and others have none" {
+  with_server(() => {
+    expect send("operator", "LOGIN supplier {supplier_token}") == "OK"
+    expect send("operator", "TABLE langa") == "OK"
+    expect send("operator", "ANNOUNCE 2027-01-07T16:00 2027-01-07T18:00 8") == "ERR denied"
+
+    close("supplier")
+    expect send("supplier", "TABLE langa") == "ERR denied"
+  })
+}
+
+test "no token is ever logged, saved or sent back" {
+  with_server(() => {
+    since = checkpoint()
+    token = second_operator_token
+    for at, (line, reply) in [
+      ("LOGIN operator {token}", "OK"),
+      ("LOGIN supplier {token}", "ERR token"),
+      ("LOGIN operator {token}x", "ERR token"),
+      ("LOGIN admin {token}", "ERR unknown"),
+      ("LOGIN {token}", "ERR args"),
+      ("login operator {token}", "ERR unknown"),
+    ] {
+      expect send("client {at}", line) == reply
+    }
+
+    load_tables()
+    expect send("client 0", "ANNOUNCE 2027-01-07T16:00 2027-01-07T18:00 8") == "OK"
+
+    // These show that the searches below would find a token.
+    expect since.places_reached("omar") == [:log] and count_writes_containing("soweto") > 0
+    for secret in [operator_token, second_operator_token, supplier_token] {
+      expect since.places_reached(secret) == [] and count_writes_containing(secret) == 0
+    }
+  })
+}
+
 // ## Races and failures
 
 test "when several clients act at once, each subscriber ends up with the saved outages" {
@@ -580,6 +630,26 @@ test "a connection that isn't a feed is closed after five silent minutes" {
     goodbye = write_bytes("silent", "", 1s)
     expect goodbye.bytes() == "BYE idle\n" and goodbye.is_closed()
     expect send("pinging", "PING") == "PONG"
+  })
+}
+
+test "a line may have 512 bytes, or 32 KB after signing in" {
+  with_server(() => {
+    for (client, size) in [("stranger", 512), ("supplier", 32_768)] {
+      expect send(client, "PING".pad_end(size)) == "PONG"
+      expect send(client, "PING".pad_end(size + 1)) == "BYE too_long"
+    }
+  })
+}
+
+test "a line that's unfinished after 30 seconds closes the connection, even a feed" {
+  with_server(() => {
+    load_tables()
+    expect send("m1", "SUBSCRIBE m1 30") == "OK 0"
+    for client in ["stranger", "m1"] {
+      expect write_bytes(client, "PI", 28s).bytes() == ""
+      expect write_bytes(client, "", 3s).bytes() == "BYE idle\n"
+    }
   })
 }
 

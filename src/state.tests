@@ -2,6 +2,9 @@ import ./rotation { Slot }
 
 const today = 20_000 * minutes_per_day
 
+// The limits here are README.md's, and not the code's constants, which they're meant to check.
+const week = 7 * 24 * 60
+
 fn span(start: Int, end: Int) -> Span { Span { start: today + start, end: today + end } }
 
 // Meter m is off whenever there's load shedding.
@@ -24,29 +27,30 @@ test "stages are kept for a week, and then forgotten" {
   var state = always_off()
   state.announce(span(0, 30 * minutes_per_day), 1, today)
   later = span(40 * minutes_per_day, 41 * minutes_per_day)
-  state.announce(later, 0, today + history_kept)
+  state.announce(later, 0, today + week)
   expect state.outages() == [span(0, 30 * minutes_per_day)]
-  state.announce(later, 0, today + history_kept + 1)
+  state.announce(later, 0, today + week + 1)
   expect state.outages() == [span(1, 30 * minutes_per_day)]
 }
 
 test "at the quota of periods a new one is refused, and a wide cancellation still works" {
   var state = always_off()
-  for at in 0..max_periods { state.announce(span(at, at + 1), 1, today) }
+  for at in 0..2_000 { state.announce(span(at, at + 1), 1, today) }
   var draft = copy state
-  expect draft.announce(span(max_periods, max_periods + 1), 1, today) fails :full
-  state.announce(span(1, max_notice), 0, today)
+  expect draft.announce(span(2_000, 2_001), 1, today) fails :full
+  state.announce(span(1, 90 * minutes_per_day), 0, today)
   expect state.outages() == [span(0, 1)]
 }
 
 test "at the quota of exemptions a new one is refused, until old ones are forgotten" {
+  subject = each(Subject.area("area"), Subject.meter("m"))
   var state = always_off()
-  for at in 0..max_exemptions {
-    state.set_exempt(:meter("m"), span(2 * at, 2 * at + 1), true, today)
+  for at in 0..1_000 {
+    state.set_exempt(subject, span(2 * at, 2 * at + 1), true, today)
   }
 
-  extra = span(max_notice, max_notice + 1)
+  extra = span(2 * week, 2 * week + 1)
   var draft = copy state
-  expect draft.set_exempt(:meter("m"), extra, true, today) fails :full
-  state.set_exempt(:meter("m"), extra, true, today + history_kept + 1)
+  expect draft.set_exempt(subject, extra, true, today) fails :full
+  state.set_exempt(subject, extra, true, today + week + 1)
 }
