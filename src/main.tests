@@ -4,7 +4,7 @@ import tasks
 import time
 import server/scenarios {
   checkpoint, close, count_writes_containing, move_clock, power_loss, send_sigterm, set_disk_fault,
-  start, wait, write_bytes,
+  start, wait, write_bytes, write_bytes_until,
 }
 import ./model { Display, Model, stamp }
 
@@ -20,10 +20,21 @@ fn with_server(scenario: fn()) {
   suppliers = "SUPPLIER_TOKENS=sipho:{supplier_token}"
   scenarios.run(main, settings: ["--listen", "127.0.0.1:8090", operators, suppliers], () => {
     set_clock("2027-01-07T12:00")
-    expect send("operator", "LOGIN operator {operator_token}") == "OK"
-    expect send("supplier", "LOGIN supplier {supplier_token}") == "OK"
+    sign_in_staff()
     scenario()
   })
+}
+
+fn sign_in_staff() {
+  expect send("operator", "LOGIN operator {operator_token}") == "OK"
+  expect send("supplier", "LOGIN supplier {supplier_token}") == "OK"
+}
+
+fn restart_after_power_loss() {
+  power_loss()
+  start([])
+  for client in ["operator", "supplier"] { close(client) }
+  sign_in_staff()
 }
 
 fn set_clock(local_time: Str) {
@@ -447,6 +458,42 @@ test "through random commands, every meter has the model's outages and reminders
   })
 }
 
+test "through random commands and power failures, STAGES and OUTAGES give the model's replies" {
+  var rng = random.new(each(0..8))
+  with_server(() => {
+    var expected = Model.new(), now = 0
+    set_clock(stamp(now))
+    for area in model.areas { supply(expected.load_table(edit rng, area)) }
+    for meter in model.meters { supply(expected.place(edit rng, meter)) }
+
+    for _ in 0..50 {
+      meter = model.meters[rng.below(3)]
+      match rng.below(10) {
+        0 => supply(expected.load_table(edit rng, model.areas[rng.below(2)]))
+        1 => supply(expected.place(edit rng, meter))
+        2 => {
+          supply(expected.retire(meter))
+          supply(expected.place(edit rng, meter))
+        }
+        3..=5 => supply(expected.exempt(edit rng))
+        6 => now += [1, 119, 120, 360][rng.below(4)]
+        else => expect send("operator", expected.announce(edit rng)) == "OK"
+      }
+
+      if rng.below(4) == 0 { restart_after_power_loss() }
+      set_clock(stamp(now))
+      expect send("anyone", "STAGES") == expected.stages(now)
+      for name in model.meters {
+        coming = stamps(expected.outages(name, now))
+        lines = coming.map(((start, end)) => "\n{start} {end}")
+        expect send("anyone", "OUTAGES {name}") == "OK {lines.size}{lines.join("")}"
+      }
+
+      close("anyone")
+    }
+  })
+}
+
 fn stamps(outages: [(Int, Int)]) -> List<(Text, Text)> {
   outages.map(((start, end)) => (stamp(start), stamp(end)))
 }
@@ -615,6 +662,61 @@ test "whatever fails, a cancellation is kept if it was confirmed, and not if it 
     was_saved = outages == "OK 1\n2027-01-07T17:00 2027-01-07T17:30"
     was_dropped = outages == "OK 1\n2027-01-07T17:00 2027-01-07T18:00"
     expect (was_saved and reply != "ERR down\n") or (was_dropped and reply != "OK\n")
+  })
+}
+
+test "whatever fails, a supplier's change is kept if it was confirmed, and not if it was refused" {
+  (line, new_outages) = each(
+    ("TABLE soweto 7/13:00-14:00/1", "OK 1\n2027-01-07T13:00 2027-01-07T14:00"),
+    ("METER m1 langa", "OK 1\n2027-01-08T08:00 2027-01-08T10:30"),
+    ("RETIRE m1", "ERR meter"),
+    ("EXEMPT area soweto 2027-01-07T16:00 2027-01-07T19:00", "OK 0"),
+    (
+      "UNEXEMPT meter m1 2027-01-07T16:00 2027-01-07T19:00",
+      "OK 1\n2027-01-07T16:00 2027-01-07T18:30",
+    ),
+  )
+  with_server(() => {
+    load_tables()
+    supply("EXEMPT meter m1 2027-01-07T16:00 2027-01-07T17:00")
+    announce("2027-01-07T12:00 2027-01-09T00:00 1")
+    reply = simulate(() => write_bytes("supplier", "{line}\n", 10s).bytes())
+
+    restart_after_power_loss()
+    outages = send("anyone", "OUTAGES m1")
+    was_saved = outages == new_outages
+    was_dropped = outages == "OK 1\n2027-01-07T17:00 2027-01-07T18:30"
+    expect (was_saved and reply != "ERR down\n") or (was_dropped and reply != "OK\n")
+  })
+}
+
+test "nobody hears of a change while it's still on its way to the disk" {
+  with_server(() => {
+    load_tables()
+    expect send("m1", "SUBSCRIBE m1 30") == "OK 0"
+    set_disk_fault(:slow(5s))
+    expect send("operator", "ANNOUNCE 2027-01-07T12:00 2027-01-09T00:00 1") == ""
+    expect receive("m1") == "" and send("anyone", "OUTAGES m1") == "OK 0"
+
+    wait(10s)
+    expect receive("operator") == "OK"
+    expect receive("m1") == "UPDATE 2027-01-07T12:00 1\nADD 2027-01-07T16:00 2027-01-07T18:30"
+  })
+}
+
+// The quota is tested after the edit, so this relies on the store to undo that.
+test "an exemption that goes over the quota leaves nothing behind" {
+  with_server(() => {
+    load_tables()
+    set_clock(stamp(0))
+    announce("2027-03-07T00:00 2027-03-08T00:00 1")
+    lines = List.filled_by(1_000, at => "EXEMPT meter m1 {stamp(2 * at)} {stamp(2 * at + 1)}\n")
+    replies =
+      write_bytes_until("supplier", lines.join(""), 1m, reply => reply.bytes().size == 3_000)
+    expect replies.bytes() == "OK\n".repeat(1_000)
+
+    expect send("supplier", "EXEMPT meter m1 2027-03-07T16:00 2027-03-07T17:00") == "ERR full"
+    expect send("anyone", "OUTAGES m1") == "OK 1\n2027-03-07T16:00 2027-03-07T18:30"
   })
 }
 

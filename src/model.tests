@@ -62,6 +62,26 @@ pub fn Model.outages(self, meter: Str, now: Int) -> List<(Int, Int)> {
   runs
 }
 
+// The reply to STAGES, which has each unbroken run of minutes that one announcement governs.
+pub fn Model.stages(self, now: Int) -> Text {
+  var lines = List<Text>(), start = 0
+  for end in 1..=world_length {
+    newest = @newest_announcement(start)
+    if @newest_announcement(end) == newest { continue }
+    if newest is some(at) and @announcements[at].stage > 0 and now < end {
+      lines.push("\n{stamp(start)} {stamp(end)} {@announcements[at].stage}")
+    }
+
+    start = end
+  }
+
+  "OK {lines.size}{lines.join("")}"
+}
+
+fn Model.newest_announcement(self, minute: Int) -> Int? {
+  @announcements.find_last_where(it => it.start <= minute < it.end)
+}
+
 // ## Random commands
 // Each of these changes the model, and returns the line that does the same to the broker.
 
@@ -101,6 +121,13 @@ pub fn Model.place(edit self, edit rng: Rng, meter: Str) -> Text {
   area = areas[rng.below(areas.size)]
   @homes[meter] = area
   "METER {meter} {area}"
+}
+
+// The meter has to be placed again before its outages are asked for.
+pub fn Model.retire(edit self, meter: Str) -> Text {
+  _ = @homes.swap_remove(meter)
+  @exemptions.retain(it => it.subject != "meter {meter}")
+  "RETIRE {meter}"
 }
 
 pub fn Model.exempt(edit self, edit rng: Rng) -> Text {
