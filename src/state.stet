@@ -6,7 +6,7 @@ import ./calendar { Minute, minutes_per_day }
 import ./names { Name }
 import ./rejection { Rejection }
 import ./rotation { Rotation }
-import ./spans { Span, Spans }
+import ./spans { covers, Span, Spans }
 import ./stages { ActiveStage, reaches, Stage, Stages }
 import ./supply { Supply }
 
@@ -41,8 +41,46 @@ pub State is saved_state.Stored {
 
 pub const database = saved_state.Database<State>.new()
 
+// ## What the data means
+
+pub spec fn State.table_of(self, area: Name) -> Rotation? { @areas.row(area)?.rotation }
+
+pub spec fn State.area_of(self, meter: Name) -> Name? { @meters.row(meter)?.area }
+
+// Returns none if there's no such area or meter.
+pub spec fn State.exemptions_of(self, subject: Subject) -> Spans? {
+  match subject {
+    :area(name) => @areas.row(name)?.exemptions
+    :meter(name) => @meters.row(name)?.exemptions
+  }
+}
+
+pub spec fn State.is_exempt(self, subject: Subject, minute: Int) -> Bool {
+  @exemptions_of(subject) is some(exemptions) and covers(exemptions.list, minute)
+}
+
+// Whether the meter is without power at that minute.
+pub spec fn State.is_cut(self, meter: Name, minute: Minute) -> Bool {
+  area = @area_of(meter) else return false
+  table = @table_of(area) else return false
+  is_shed = any period in @stages.periods {
+    period.span.covers(minute) and table.is_off(minute, period.stage)
+  }
+
+  is_shed and not @is_exempt(:area(area), minute) and not @is_exempt(:meter(meter), minute)
+}
+
 // Returns none if there's no such meter.
 pub fn State.supply(self, name: Name) -> Supply? {
+  claim (result is none) == (@area_of(name) is none)
+
+  // The outages come from this meter's own area, table and exemptions.
+  claim if result is some(found) {
+    every minute: Minute {
+      covers(found.outages().list, minute) == @is_cut(name, minute)
+    }
+  }
+
   meter = try @meters.get(name)
   area = @areas.get(meter.area) else panic("State.rules keeps every meter's area")
   Supply {
@@ -56,6 +94,13 @@ pub fn State.supply(self, name: Name) -> Supply? {
 // ## Areas and meters
 
 pub fn State.load_table(edit self, name: Name, rotation: Rotation) {
+  // Only this area's table changes. It keeps its exemptions, and a new area has none.
+  claim identical(self, State { ..old self, areas: @areas })
+  claim @areas.differs_only_at(old @areas, name) and @table_of(name) == rotation
+  claim every minute: Int {
+    @is_exempt(:area(name), minute) == (old self).is_exempt(:area(name), minute)
+  }
+
   if not @areas.update(name, area => { area.rotation = rotation }) {
     @areas.insert(name, Area { rotation })
   }
@@ -63,6 +108,18 @@ pub fn State.load_table(edit self, name: Name, rotation: Rotation) {
 
 // Adds the meter, or moves it if it's already known.
 pub fn State.place_meter(edit self, name: Name, area: Name) {
+  claim succeeds == ((old self).table_of(area) is not none)
+
+  // Only this meter's area changes. It keeps its exemptions, and a new meter has none.
+  claim identical(self, State { ..old self, meters: @meters })
+  claim if succeeds {
+    @meters.differs_only_at(old @meters, name) and @area_of(name) == area
+  }
+
+  claim every minute: Int {
+    @is_exempt(:meter(name), minute) == (old self).is_exempt(:meter(name), minute)
+  }
+
   if not @areas.has(area) { fail Rejection.area }
   if not @meters.update(name, meter => { meter.area = area }) {
     @meters.insert(name, Meter { area })
@@ -70,6 +127,14 @@ pub fn State.place_meter(edit self, name: Name, area: Name) {
 }
 
 pub fn State.retire_meter(edit self, name: Name) {
+  claim succeeds == ((old self).area_of(name) is not none)
+
+  // Only this meter goes, and its exemptions go with it.
+  claim identical(self, State { ..old self, meters: @meters })
+  claim if succeeds {
+    @meters.differs_only_at(old @meters, name) and @exemptions_of(:meter(name)) is none
+  }
+
   if not @meters.has(name) { fail Rejection.meter }
   @meters.remove(name)
 }
