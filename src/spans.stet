@@ -16,6 +16,8 @@ pub spec fn Span.covers(self, minute: Int) -> Bool { @start <= minute < @end }
 
 pub spec fn Span.overlaps(self, other: Span) -> Bool { @start < other.end and other.start < @end }
 
+spec fn Span.splits(self, other: Span) -> Bool { other.start < @start and @end < other.end }
+
 pub spec fn covers(spans: [Span], minute: Int) -> Bool {
   any span in spans { span.covers(minute) }
 }
@@ -60,8 +62,19 @@ pub fn Spans.without(self, holes: Spans) -> Spans {
     covers(result.list, minute) == (covers(@list, minute) and not covers(holes.list, minute))
   }
 
+  // One hole splits one span at most.
+  claim if holes.list is [hole] {
+    result.list.size <= @list.size + if @list.any(span => hole.splits(span)) { 1 } else { 0 }
+  }
+
   var pieces = List<Span>()
-  for span in @list { pieces.append(holes.gaps_in(span)) }
+  for at, span in @list {
+    invariant if holes.list is [hole] {
+      pieces.size <= at + if @list[..at].any(earlier => hole.splits(earlier)) { 1 } else { 0 }
+    }
+
+    pieces.append(holes.gaps_in(span))
+  }
 
   join(pieces)
 }
@@ -72,6 +85,10 @@ fn Spans.gaps_in(self, span: Span) -> List<Span> {
     covers(result, minute) == (span.covers(minute) and not covers(@list, minute))
   }
 
+  claim if @list is [hole] {
+    result.size <= if hole.splits(span) { 2 } else { 1 }
+  }
+
   inside = @overlapping(span)
   var gaps = List<Span>(), start = span.start
   for at, part in inside {
@@ -79,6 +96,10 @@ fn Spans.gaps_in(self, span: Span) -> List<Span> {
     invariant every minute: Int {
       covers(gaps, minute)
         == (span.start <= minute < min(start, span.end) and not covers(inside, minute))
+    }
+
+    invariant if @list is [hole] {
+      gaps.size == if at > 0 and span.start < hole.start { 1 } else { 0 }
     }
 
     if start < part.start { gaps.push(Span { start, end: part.start }) }
@@ -96,12 +117,17 @@ pub fn Spans.set(edit self, span: Span, is_included: Bool) {
       == if span.covers(minute) { is_included } else { covers(old @list, minute) }
   }
 
+  // It adds or splits one span at most, and can't split one at the beginning of time.
+  claim @list.size <= (old @list).size + if is_included or span.start > 0 { 1 } else { 0 }
+
   self = if is_included { join(@list + [span]) } else { @without(join([span])) }
 }
 
 // Joins the pieces that overlap or touch. They may be in any order.
 pub fn join(pieces: [Span]) -> Spans {
   claim every minute: Int { covers(result.list, minute) == covers(pieces, minute) }
+  claim result.list.size <= pieces.size
+  claim if pieces.size == 1 { result.list == pieces }
 
   sorted = pieces.sorted_by(piece => piece.start)
   var list = List<Span>()

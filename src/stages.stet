@@ -41,14 +41,32 @@ pub fn Stages.announce(edit self, span: Span, stage: Stage) {
     }
   }
 
+  // It adds a period and splits one at most, and can't split one at the beginning of time.
+  claim @periods.size
+    <= (old @periods).size + (if stage > 0 { 1 } else { 0 }) + (if span.start > 0 { 1 } else { 0 })
+
+  proof at_most_one_is_split(@periods, span)
   var periods = parts_before(@periods, span.start)
   if stage > 0 { periods.push(Period { span, stage }) }
   @periods = periods + parts_from(@periods, span.end)
 }
 
+proof fn at_most_one_is_split(periods: [Period], span: Span) {
+  require every j in 0..periods.size {
+    every i in 0..j { periods[i].span.end <= periods[j].span.start }
+  }
+
+  claim periods.count(it => it.span.start < span.start)
+      + periods.count(it => it.span.end > span.end)
+    <= periods.size + 1
+
+  if periods.size > 0 { at_most_one_is_split(periods[..periods.size - 1], span) }
+}
+
 fn parts_before(periods: [Period], limit: Minute) -> List<Period> {
   proved require are_in_order(periods)
   claim are_in_order(result) and result.all(part => part.span.end <= limit)
+  claim result.size == periods.count(it => it.span.start < limit)
   claim every minute: Int {
     every level: Int {
       reaches(result, minute, level) == (minute < limit and reaches(periods, minute, level))
@@ -63,6 +81,7 @@ fn parts_before(periods: [Period], limit: Minute) -> List<Period> {
 fn parts_from(periods: [Period], limit: Minute) -> List<Period> {
   proved require are_in_order(periods)
   claim are_in_order(result) and result.all(part => part.span.start >= limit)
+  claim result.size == periods.count(it => it.span.end > limit)
   claim every minute: Int {
     every level: Int {
       reaches(result, minute, level) == (minute >= limit and reaches(periods, minute, level))

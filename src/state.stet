@@ -43,6 +43,9 @@ pub const database = saved_state.Database<State>.new()
 
 // ## What the data means
 
+// Claims have README.md's numbers in them, and not the constants that they're meant to check.
+pub spec fn is_recent(minute: Int, now: Minute) -> Bool { minute >= now - 7 * 24 * 60 }
+
 pub spec fn State.table_of(self, area: Name) -> Rotation? { @areas.row(area)?.rotation }
 
 pub spec fn State.area_of(self, meter: Name) -> Name? { @meters.row(meter)?.area }
@@ -142,19 +145,49 @@ pub fn State.retire_meter(edit self, name: Name) {
 // ## Exemptions
 
 pub fn State.set_exempt(edit self, subject: Subject, span: Span, is_exempt: Bool, now: Minute) {
+  // Just the named minutes change, apart from those over a week old, which are forgotten.
+  claim if succeeds {
+    every minute: Minute {
+      was_exempt = (old self).is_exempt(subject, minute)
+      @is_exempt(subject, minute)
+        == (is_recent(minute, now) and if span.covers(minute) { is_exempt } else { was_exempt })
+    }
+  }
+
+  // So does just the named area or meter, and nothing about it but its exemptions.
+  claim every other: Subject {
+    other == subject or @exemptions_of(other) == (old self).exemptions_of(other)
+  }
+
+  claim @stages == old @stages
+  claim every name: Name {
+    @table_of(name) == (old self).table_of(name) and @area_of(name) == (old self).area_of(name)
+  }
+
+  // It's refused only if there's no such area or meter, or that has its quota of exemptions.
+  claim match (old self).exemptions_of(subject) {
+    none => fails
+    some(exemptions) => succeeds or exemptions.list.size >= 1_000
+  }
+
   match subject {
     :area(name) => {
-      edit area = @areas.get_to_edit(name) else fail Rejection.area
-      edit_exemptions(edit area.exemptions, span, is_exempt, now)
+      is_known =
+        @areas.update(name, area => edit_exemptions(edit area.exemptions, span, is_exempt, now))
+      if not is_known { fail Rejection.area }
     }
     :meter(name) => {
-      edit meter = @meters.get_to_edit(name) else fail Rejection.meter
-      edit_exemptions(edit meter.exemptions, span, is_exempt, now)
+      is_known =
+        @meters.update(name, meter => edit_exemptions(edit meter.exemptions, span, is_exempt, now))
+      if not is_known { fail Rejection.meter }
     }
   }
 }
 
 fn edit_exemptions(edit exemptions: Spans, span: Span, is_exempt: Bool, now: Minute) {
+  claim succeeds == (exemptions.list.size <= 1_000)
+  claim exemptions.list.size <= (old exemptions).list.size + 1
+
   exemptions.set(span, is_exempt)
   if distant_past(now) is some(past) { exemptions.set(past, false) }
   if exemptions.list.size > max_exemptions { fail Rejection.full }
@@ -163,21 +196,24 @@ fn edit_exemptions(edit exemptions: Spans, span: Span, is_exempt: Bool, now: Min
 // ## Stages
 
 pub fn State.announce(edit self, span: Span, stage: Stage, now: Minute) {
-  // Forgetting the distant past disturbs no minute that could still be announced.
+  // Just the named minutes change, apart from those over a week old, which are forgotten.
   claim if succeeds {
     every minute: Int {
       every level: ActiveStage {
-        if minute >= now - history_kept {
-          reaches(@stages.periods, minute, level)
-            == if span.covers(minute) {
-              stage >= level
-            } else {
-              reaches(old @stages.periods, minute, level)
-            }
-        }
+        reached = reaches(old @stages.periods, minute, level)
+        reaches(@stages.periods, minute, level)
+          == (is_recent(minute, now) and if span.covers(minute) { stage >= level } else { reached })
       }
     }
   }
+
+  claim identical(self, State { ..old self, stages: @stages })
+
+  // It's refused only if it's out of range, or would leave too many periods. It can't while there's
+  // room for two more, which is what splitting one in the middle takes.
+  spec is_in_range = is_recent(span.start, now) and span.end <= now + 90 * 24 * 60
+  claim succeeds == (is_in_range and @stages.periods.size <= 2_000)
+  claim if is_in_range and (old @stages).periods.size + 2 <= 2_000 { succeeds }
 
   if span.start < now - history_kept or span.end > now + max_notice { fail Rejection.range }
   if distant_past(now) is some(past) { @stages.announce(past, 0) }
