@@ -7,7 +7,7 @@ import ./names { Name }
 import ./rotation { Rotation }
 import ./spans { Span }
 import ./stages { Stage }
-import ./state { database, State, Subject }
+import ./state { database, is_recent, State, Subject }
 
 pub type Command =
   | announce(Span, Stage)
@@ -20,6 +20,17 @@ fn Command.role(self) -> Role {
   match self {
     :announce(_, _) => :operator
     :load_table(_, _) | :place_meter(_, _) | :retire_meter(_) | :set_exempt(_, _, _) => :supplier
+  }
+}
+
+// Whether the command names that minute of a meter in that area.
+spec fn Command.is_about(self, meter: Name, area: Name?, minute: Minute) -> Bool {
+  match self {
+    :announce(span, _) => span.covers(minute)
+    :load_table(name, _) => area == name
+    :place_meter(name, _) | :retire_meter(name) => meter == name
+    :set_exempt(:area(name), span, _) => area == name and span.covers(minute)
+    :set_exempt(:meter(name), span, _) => meter == name and span.covers(minute)
   }
 }
 
@@ -40,6 +51,36 @@ pub fn run(caller: Staff?, command: Command) {
 }
 
 pub fn apply(edit state: State, command: Command, now: Minute) {
+  // An operator's command changes only the stages, and a supplier's never does.
+  claim if command is :announce(_, _) {
+    state.has_tables_of(old state)
+  } else {
+    state.stages == old state.stages
+  }
+
+  // Nobody gains or loses a cut by a command that's about other meters or other minutes.
+  claim if succeeds {
+    every meter: Name {
+      every minute: Minute {
+        if is_recent(minute, now)
+            and not command.is_about(meter, (old state).area_of(meter), minute) {
+          state.is_cut(meter, minute) == (old state).is_cut(meter, minute)
+        }
+      }
+    }
+  }
+
+  // No cut is left where stage 0 has just been announced, or an exemption granted.
+  claim if succeeds and command is :announce(_, 0) | :set_exempt(_, _, true) {
+    every meter: Name {
+      every minute: Minute {
+        if is_recent(minute, now) and command.is_about(meter, state.area_of(meter), minute) {
+          not state.is_cut(meter, minute)
+        }
+      }
+    }
+  }
+
   match command {
     :announce(span, stage) => state.announce(span, stage, now)
     :load_table(area, rotation) => state.load_table(area, rotation)

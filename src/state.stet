@@ -62,6 +62,11 @@ pub spec fn State.is_exempt(self, subject: Subject, minute: Int) -> Bool {
   @exemptions_of(subject) is some(exemptions) and covers(exemptions.list, minute)
 }
 
+// Whether the two have the same areas and meters, with the same rotations and exemptions.
+pub spec fn State.has_tables_of(self, other: State) -> Bool {
+  identical(@areas, other.areas) and identical(@meters, other.meters)
+}
+
 // Whether the meter is without power at that minute.
 pub spec fn State.is_cut(self, meter: Name, minute: Minute) -> Bool {
   area = @area_of(meter) else return false
@@ -207,7 +212,7 @@ pub fn State.announce(edit self, span: Span, stage: Stage, now: Minute) {
     }
   }
 
-  claim identical(self, State { ..old self, stages: @stages })
+  claim @has_tables_of(old self)
 
   // It's refused only if it's out of range, or would leave too many periods. It can't while there's
   // room for two more, which is what splitting one in the middle takes.
