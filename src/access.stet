@@ -19,6 +19,16 @@ pub fn tokens_from_env() -> Tokens {
 }
 
 pub fn Tokens.sign_in(self, socket: net.Conn, role: Role, token: Str) -> Staff {
+  // Nobody gets a role unless the library found their token among that role's own.
+  claim if succeeds {
+    result.role == role and any auth_throttle.verify_token_text(_, given, among) returned outcome {
+      given == token
+        and outcome is :valid(name)
+        and name == result.name
+        and identical(among, if role is :operator { @operators } else { @suppliers })
+    }
+  }
+
   known = match role {
     :operator => @operators
     :supplier => @suppliers

@@ -41,6 +41,11 @@ pub fn run(caller: Staff?, command: Command) {
     caller is some(staff) and (staff.role is :operator) == (command is :announce(_, _))
   claim if not is_allowed { saved_state.Database.change never called }
 
+  // An allowed command does reach it, as it was given, and this returns only if it was saved.
+  claim if is_allowed { saved_state.Database.change called }
+  claim before apply(_, applied, _) { applied == command }
+  claim if succeeds { saved_state.Database.change returned _ }
+
   name = access.require_role(caller, command.role())
   database.change(rules.no_caller(), (state, tx) => {
     apply(edit state, command, calendar.minute_of(tx.now))

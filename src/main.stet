@@ -9,8 +9,18 @@ import tasks
 import server/listener
 import server/saved_state
 import ./access
+import ./commands
 import ./state { database }
 import ./talk
+
+// Every change goes through commands.run, which checks who is asking. The other exceptions are two
+// ways to read, and the store's own upkeep.
+claim never uses saved_state.Store except [
+  commands.run,
+  saved_state.Database.state,
+  saved_state.Database.watch,
+  saved_state.Database.attend,
+]
 
 data Options is cli.Cli {
   listen: net.Address,  // where clients connect

@@ -35,7 +35,9 @@ pub State is saved_state.Stored {
     areas_stay = after.areas.all_changes(before.areas, (_, _, area) => area is not none)
     areas_exist =
       after.meters.all_new_values(before.meters, meter => meter.area, name => after.areas.has(name))
-    tx.guard_rule("every meter is in an area that has a table", areas_stay and areas_exist)
+    kept_areas =
+      tx.keeps_rule("every meter is in an area that has a table", areas_stay and areas_exist)
+    proved require kept_areas
   }
 }
 

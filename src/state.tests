@@ -23,6 +23,22 @@ fn State.outages(self) -> List<Span> {
   (@supply("m") else panic("the meter has been placed")).outages().list
 }
 
+fn is_allowed(make_edit: fn(edit State)) -> Bool {
+  before = always_off()
+  var after = copy before, tx = saved_state.fake_tx("", Moment.epoch())
+  make_edit(edit after)
+  saved_state.run_rules(before, after, edit tx)
+  tx.broken_rule is none
+}
+
+// No command breaks this rule, so nothing else would notice if it were weakened.
+test "a change can't leave a meter in an area that has no table" {
+  expect is_allowed(state => state.meters.put("new", Meter { area: "area" }))
+  expect not is_allowed(state => state.meters.put("new", Meter { area: "nowhere" }))
+  expect not is_allowed(state => state.meters.put("m", Meter { area: "nowhere" }))
+  expect not is_allowed(state => state.areas.remove("area"))
+}
+
 test "stages are kept for a week, and then forgotten" {
   var state = always_off()
   state.announce(span(0, 30 * minutes_per_day), 1, today)

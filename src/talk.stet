@@ -21,6 +21,11 @@ pub const options: listener.Options = listener.Options {
 }
 
 pub fn handle_connection(edit connection: listener.Connection, tokens: access.Tokens) {
+  // A command runs as whoever last signed in on this connection, or as nobody.
+  claim before commands.run(sender, _) {
+    sender is none or (last access.Tokens.sign_in returned staff and sender == staff)
+  }
+
   var caller: access.Staff? = none
   loop {
     connection.mark_idle()  // A shutdown doesn't wait for a connection that is between requests.
@@ -62,6 +67,9 @@ fn list_outages(meter: Name) -> Text {
 }
 
 fn reply_to_command(caller: access.Staff?, command: Command) -> Text {
+  // The reply is OK just when the change has been saved.
+  claim (result == "OK\n") == (commands.run returned _)
+
   commands.run(caller, command) catch e {
     return protocol.format_rejection(match e {
       Rejection(reason) => reason
