@@ -19,6 +19,13 @@ pub fn now() -> Minute { minute_of(Clock.now()) }
 
 // How much of `minute` is left at `moment`. That's nothing if the clock has left that minute.
 pub fn time_left_in(minute: Minute, moment: Moment) -> Duration {
+  // A wait this long ends just as the next minute begins.
+  claim if minute_of(moment) == minute {
+    (moment + result + 2h).ms() == (minute + 1) * 60_000
+  } else {
+    result == 0s
+  }
+
   if minute_of(moment) != minute { return 0s }
   1m - Duration.from_ms(moment.ms().floor_mod(60_000))
 }

@@ -17,11 +17,25 @@ pub type Feed {
 
 pub data News { changes: Changes, reminders: List<Span> }
 
+// Whether the subscriber has just the coming outages, and has had each reminder that's due.
+pub spec fn Feed.is_up_to_date(self, outages: Spans, now: Minute) -> Bool {
+  has_list = every span: Span {
+    span.end <= now or @told.list.has(span) == outages.list.has(span)
+  }
+
+  has_list and every span in outages.list {
+    if span.start - @lead <= now < span.start { @reminded.has(span.start) }
+  }
+}
+
 pub fn Feed.new(lead: Lead, outages: Spans, now: Minute) -> Feed {
   claim result.lead == lead and result.reminded.is_empty()
   claim every span: Span {
     result.told.list.has(span) == (outages.list.has(span) and span.end > now)
   }
+
+  // While the outages stay the same, `is_due` misses nothing, whatever the clock does.
+  claim every time: Minute { result.is_due(time) or result.is_up_to_date(outages, time) }
 
   Feed { lead, told: outages.not_over(now), updated_at: now }
 }
@@ -40,6 +54,11 @@ pub fn Feed.update(edit self, outages: Spans, now: Minute) -> News {
   // Nothing counts as told unless an update is sent.
   claim if result.changes.size() == 0 { @told == old @told }
 
+  // If one is, the subscriber drops the outages that have ended, so they no longer count as told.
+  claim if result.changes.size() > 0 {
+    every span in @told.list { span.end > now }
+  }
+
   // Nobody is reminded of a cut that has been cancelled, or that they haven't been told of.
   claim every span in result.reminders { outages.list.has(span) and @told.list.has(span) }
 
@@ -56,6 +75,9 @@ pub fn Feed.update(edit self, outages: Spans, now: Minute) -> News {
       span.start == start and ((old @reminded).has(start) or result.reminders.has(span))
     }
   }
+
+  // While the outages stay the same, `is_due` misses nothing, whatever the clock does.
+  claim every time: Minute { @is_due(time) or @is_up_to_date(outages, time) }
 
   // So the subscriber's task can't spin.
   claim not @is_due(now)
@@ -87,5 +109,10 @@ fn Feed.needs_reminder(self, outage: Span, now: Minute) -> Bool {
 // Whether there may be something to send, even though the outages are the same. If the clock was
 // set back, some that were left out as over may be coming after all.
 pub fn Feed.is_due(self, now: Minute) -> Bool {
+  // It's true whenever a reminder is due.
+  claim every span in @told.list {
+    if span.start - @lead <= now < span.start and not @reminded.has(span.start) { result }
+  }
+
   now < @updated_at or @told.list.any(outage => @needs_reminder(outage, now))
 }

@@ -6,17 +6,54 @@ import ./calendar { Minute }
 import ./feed { Feed, Lead }
 import ./names { Name }
 import ./protocol
-import ./state { database }
+import ./state { database, State }
 import ./supply { Supply }
 
 // Returns when the connection should be closed.
 pub fn follow(edit connection: Connection, meter: Name, lead: Lead) {
+  // The feed is given this meter's outages, from the latest reading of the store and of the clock.
+  claim before Supply.outages(source) {
+    last saved_state.Database<State>.state returned saved and saved.supply(meter) == source
+  }
+
+  claim before Feed.new(given_lead, outages, time) {
+    given_lead == lead and last Supply.outages returned outages and last calendar.now returned time
+  }
+
+  claim before Feed.update(_, outages, time) {
+    last Supply.outages returned outages and last calendar.now returned time
+  }
+
+  // It watches for any change to what those outages came from.
+  claim before watch(watched, seen) { watched == meter and last Supply.outages(seen) returned _ }
+
+  // What the feed returns is what's written out.
+  claim before protocol.format_outages(outages) {
+    last Feed.new returned first and outages == first.told
+  }
+
+  claim before protocol.format_news(written, time) { last Feed.update(_, _, time) returned written }
+
+  claim after Feed.update returned news { protocol.format_news(news, _) called }
+  claim after protocol.format_news returned text { Connection.send(_, text.bytes) called }
+
+  // It never waits while it owes the meter a change or a reminder about those outages.
+  claim before read_line_during(_, time, _) {
+    last calendar.now returned time
+      and last Supply.outages returned outages
+      and last Feed.is_due(checked, _) returned _
+      and checked.is_up_to_date(outages, time)
+  }
+
   var supply =
     database.state().supply(meter) else return connection.send(protocol.format_rejection(:meter))
   var feed = Feed.new(lead, supply.outages(), calendar.now())
   connection.send(protocol.format_outages(feed.told))
 
   loop {
+    invariant last Supply.outages returned outages
+      and every time: Minute { feed.is_due(time) or feed.is_up_to_date(outages, time) }
+
     news = watch(meter, supply)
     loop {
       minute = calendar.now()
@@ -42,6 +79,11 @@ fn watch(meter: Name, seen: Supply) -> Watch {
 
 // Returns none if there's news, or `minute` is over, before a whole line has arrived.
 fn read_line_during(edit connection: Connection, minute: Minute, news: Watch) -> List<u8>? {
+  // Nothing is held back during the wait, which is for no longer than the rest of the minute.
+  claim before Connection.wait_for_more_input_or(_, _, limit, _) {
+    Connection.flush returned _ and last calendar.time_left_in(minute, _) returned limit
+  }
+
   connection.flush()
   connection.mark_idle()
   timeout = calendar.time_left_in(minute, Clock.now())
