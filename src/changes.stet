@@ -6,7 +6,12 @@ pub data Revision { before: Span, after: Span }
 // A list that's edited in the order of these fields has no overlap at any step.
 pub data Changes { removed: List<Span>, changed: List<Revision>, added: List<Span> }
 
-pub fn Changes.size(self) -> Int { @removed.size + @changed.size + @added.size }
+pub fn Changes.size(self) -> Int {
+  // Nothing is sent if this is 0.
+  claim (result == 0) == (@removed.is_empty() and @changed.is_empty() and @added.is_empty())
+
+  @removed.size + @changed.size + @added.size
+}
 
 pub spec fn Changes.withdraws(self, span: Span) -> Bool {
   @removed.has(span) or any revision in @changed { revision.before == span }
@@ -14,6 +19,26 @@ pub spec fn Changes.withdraws(self, span: Span) -> Bool {
 
 pub spec fn Changes.brings(self, span: Span) -> Bool {
   @added.has(span) or any revision in @changed { revision.after == span }
+}
+
+// Whether no outage is withdrawn by two lines, or brought by two.
+pub spec fn Changes.has_no_repeats(self) -> Bool {
+  are_distinct(@removed)
+    and are_distinct(@added)
+    and (every revision in @changed {
+      not @removed.has(revision.before) and not @added.has(revision.after)
+    })
+    and every j in 0..@changed.size {
+      every i in 0..j {
+        @changed[i].before != @changed[j].before and @changed[i].after != @changed[j].after
+      }
+    }
+}
+
+spec fn are_distinct(list: [Span]) -> Bool {
+  every j in 0..list.size {
+    every i in 0..j { list[i] != list[j] }
+  }
 }
 
 // An outage counts as changed if it overlaps just one new outage, which overlaps no other old one.
@@ -27,6 +52,9 @@ pub fn between(before: Spans, after: Spans) -> Changes {
   claim every span: Span {
     result.brings(span) == (after.list.has(span) and not before.list.has(span))
   }
+
+  // None is reported twice.
+  claim result.has_no_repeats()
 
   // A changed outage never runs into one that the subscriber still has.
   claim every revision in result.changed {
@@ -44,6 +72,11 @@ pub fn between(before: Spans, after: Spans) -> Changes {
         == (before.list[..at].has(revision.before)
           and partner(revision.before, before, after) == revision.after
           and revision.before != revision.after)
+    }
+
+    invariant are_distinct(removed)
+    invariant every j in 0..changed.size {
+      every i in 0..j { changed[i].before != changed[j].before }
     }
 
     match partner(span, before, after) {

@@ -51,6 +51,8 @@ pub fn Feed.update(edit self, outages: Spans, now: Minute) -> News {
       and (@told.list.has(span) and span.end > now) == is_coming
   }
 
+  claim result.changes.has_no_repeats()
+
   // Nothing counts as told unless an update is sent.
   claim if result.changes.size() == 0 { @told == old @told }
 

@@ -20,14 +20,27 @@ pub type Rotation { days: List<List<Slot>> } where days.size == 31
 
 pub Rotation is Json, Bytes
 
-pub fn Rotation.new() -> Rotation { Rotation { days: List.filled(31, List<Slot>()) } }
+pub fn Rotation.new() -> Rotation {
+  claim result.days.all(slots => slots.is_empty())
+
+  Rotation { days: List.filled(31, List<Slot>()) }
+}
 
 pub fn Rotation.add(edit self, day: time.Day, slot: Slot) {
+  // The slot goes on its own day of the month, unless that has its quota.
+  claim succeeds == ((old @days)[day - 1].size < 48)
+  claim if succeeds {
+    @days == (old @days).with_item_at(day - 1, (old @days)[day - 1] + [slot])
+  }
+
   if @days[day - 1].size >= max_slots_per_day { fail Rejection.full }
   @days[day - 1].push(slot)
 }
 
 fn Rotation.slots_on(self, day: time.DayNumber) -> [Slot] {
+  // `is_off` relies on this too, so it has a claim of its own.
+  claim result == @days[time.date_of_epoch_day(day).day - 1]
+
   @days[time.Date.from_day_number(day).day - 1]
 }
 

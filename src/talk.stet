@@ -3,13 +3,16 @@
 import error
 import net
 import server/listener
+import server/saved_state
 import ./access
 import ./calendar
 import ./commands { Command }
 import ./names { Name }
 import ./protocol
 import ./rejection { Rejection }
-import ./state { database }
+import ./spans { Span }
+import ./stages { Period }
+import ./state { database, State }
 import ./subscriber
 
 pub const options: listener.Options = listener.Options {
@@ -57,11 +60,30 @@ pub fn handle_connection(edit connection: listener.Connection, tokens: access.To
 }
 
 fn list_stages() -> Text {
+  // It lists just the saved periods that haven't ended.
+  claim before protocol.format_periods(listed) {
+    last saved_state.Database<State>.state returned saved
+      and last calendar.now returned time
+      and every period: Period {
+        listed.has(period) == (saved.stages.periods.has(period) and period.span.end > time)
+      }
+  }
+
   now = calendar.now()
   protocol.format_periods(database.state().stages.periods.filter(period => period.span.end > now))
 }
 
 fn list_outages(meter: Name) -> Text {
+  // It lists just this meter's outages that haven't ended.
+  claim before protocol.format_outages(listed) {
+    last saved_state.Database<State>.state returned saved
+      and last calendar.now returned time
+      and saved.supply(meter) is some(source)
+      and every span: Span {
+        listed.list.has(span) == (source.outages().list.has(span) and span.end > time)
+      }
+  }
+
   supply = database.state().supply(meter) else return protocol.format_rejection(:meter)
   protocol.format_outages(supply.outages().not_over(calendar.now()))
 }
