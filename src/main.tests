@@ -52,6 +52,17 @@ fn receive(connection: Str) -> Text {
   write_bytes(connection, "", 1s).bytes().utf8_lossy().trim_end()
 }
 
+// These two also expect the broker to close the connection.
+fn send_last(connection: Str, line: Str) -> Text { last_lines(connection, "{line}\n") }
+
+fn receive_last(connection: Str) -> Text { last_lines(connection, "") }
+
+fn last_lines(connection: Str, sent: Str) -> Text {
+  reply = write_bytes(connection, sent, 1s)
+  expect reply.is_closed()
+  reply.bytes().utf8_lossy().trim_end()
+}
+
 fn announce(words: Str) { expect send("operator", "ANNOUNCE {words}") == "OK" }
 
 fn supply(line: Str) { expect send("supplier", line) == "OK" }
@@ -294,8 +305,8 @@ test "a subscriber gets its outages, and then only its own changes" {
     }
 
     supply("RETIRE m1")
-    expect receive("m1") == "BYE retired"
-    expect send("late", "SUBSCRIBE m1 30") == "ERR meter"
+    expect receive_last("m1") == "BYE retired"
+    expect send_last("late", "SUBSCRIBE m1 30") == "ERR meter"
   })
 }
 
@@ -335,7 +346,7 @@ test "a subscriber may ping, even in pieces, without holding up its feed" {
     announce("2027-01-07T12:00 2027-01-09T00:00 1")
     expect receive("m1") == "UPDATE 2027-01-07T12:00 1\nADD 2027-01-07T16:00 2027-01-07T18:30"
     expect send("m1", "NG") == "PONG"
-    expect send("m1", "STAGES") == "ERR unknown"
+    expect send_last("m1", "STAGES") == "ERR unknown"
   })
 }
 
@@ -606,17 +617,30 @@ fn outages_after(texts: [Text]) -> List<(Text, Text)> {
   display.outages
 }
 
-test "a subscriber that stops reading delays nobody, and misses a cancelled cut's reminder" {
-  with_server(() => {
-    var table = "TABLE busy"
-    for day in 1..=31 {
-      for hour in 0..24 {
-        table.add(" {day}/{hour.zero_pad(2)}:40-{hour.zero_pad(2)}:50/1")
-      }
+// Meter m1 is off for ten minutes of every hour.
+fn load_busy_table() {
+  var table = "TABLE busy"
+  for day in 1..=31 {
+    for hour in 0..24 {
+      table.add(" {day}/{hour.zero_pad(2)}:40-{hour.zero_pad(2)}:50/1")
     }
+  }
 
-    supply(table)
-    supply("METER m1 busy")
+  supply(table)
+  supply("METER m1 busy")
+}
+
+test "a subscriber that stops reading delays nobody, and misses a cancelled cut's reminder" {
+  (staff, cancellation) = each(
+    ("operator", "ANNOUNCE 2027-01-07T12:00 2027-04-07T00:00 0"),
+    ("supplier", "EXEMPT area busy 2027-01-07T12:00 2027-04-07T00:00"),
+    ("supplier", "EXEMPT meter m1 2027-01-07T12:00 2027-04-07T00:00"),
+    ("supplier", "TABLE busy"),
+    ("supplier", "METER m1 quiet"),
+  )
+  with_server(() => {
+    load_busy_table()
+    supply("TABLE quiet")
     expect send("stalled", "SUBSCRIBE m1 39") == "OK 0"
     set_clock("2027-01-07T12:00")
     wait(30s)
@@ -624,12 +648,29 @@ test "a subscriber that stops reading delays nobody, and misses a cancelled cut'
     // This update is more than the connection holds, so it's still being sent at 12:01.
     announce("2027-01-07T12:00 2027-04-07T00:00 1")
     wait(40s)
-    announce("2027-01-07T12:00 2027-04-07T00:00 0")
+    expect send(staff, cancellation) == "OK"
     expect send("prompt", "SUBSCRIBE m1 39") == "OK 0"
 
     lines = receive("stalled")
     expect lines.size > 2 * (64 << 10)
     expect outages_after([lines]) == []
+  })
+}
+
+test "a subscriber that takes nothing for a minute is dropped" {
+  with_server(() => {
+    load_busy_table()
+    expect send("stalled", "SUBSCRIBE m1 1") == "OK 0"
+    announce("2027-01-07T12:00 2027-04-07T00:00 1")
+    wait(65s)
+    _ = receive_last("stalled")
+  })
+}
+
+test "a change whose sync fails isn't reported as saved, or as having had no effect" {
+  with_server(() => {
+    set_disk_fault(:error)
+    expect send("operator", "ANNOUNCE 2027-01-07T12:00 2027-01-09T00:00 4") == "ERR unsure"
   })
 }
 
@@ -729,8 +770,7 @@ test "a connection that isn't a feed is closed after five silent minutes" {
     expect send("pinging", "PING") == "PONG"
     expect receive("silent") == ""
     wait(3s)
-    goodbye = write_bytes("silent", "", 1s)
-    expect goodbye.bytes() == "BYE idle\n" and goodbye.is_closed()
+    expect receive_last("silent") == "BYE idle"
     expect send("pinging", "PING") == "PONG"
   })
 }
@@ -763,6 +803,19 @@ test "a line that's too long closes the connection, before or after subscribing"
       reply = write_bytes(client, "x".repeat(600), 1s)
       expect reply.bytes() == "BYE too_long\n" and reply.is_closed()
     }
+  })
+}
+
+test "a command with the wrong number of words is refused, and the connection stays open" {
+  with_server(() => {
+    for line in [
+      "LOGIN", "PING x", "SUBSCRIBE m1", "STAGES x", "OUTAGES", "ANNOUNCE", "TABLE", "METER m1",
+      "RETIRE", "EXEMPT", "UNEXEMPT",
+    ] {
+      expect send("supplier", line) == "ERR args"
+    }
+
+    supply("TABLE langa")
   })
 }
 

@@ -147,14 +147,17 @@ pub type Display { pub readonly outages: List<(Text, Text)> = [] }
 pub fn Display.new() -> Display { Display {} }
 
 // Follows the lines of a feed, and returns the outages that it was reminded of. The test fails if
-// outages overlap after any line, or if an update brings back what it took away.
+// outages overlap after any line, if an update brings back what it took away, or if a count of
+// lines is wrong.
 pub fn Display.read(edit self, text: Str) -> List<(Text, Text)> {
   var reminders = List<(Text, Text)>(), removed = List<(Text, Text)>()
-  for line in text.lines() {
+  lines = text.lines()
+  for at, line in lines {
     match line.words().list() {
-      ["PONG"] | ["OK", _] => {}
+      ["PONG"] => {}
+      ["OK", count] => expect count.to_int() == count_entries(lines[at + 1..])
       ["UPDATE", now, count] => {
-        expect count != "0"
+        expect count != "0" and count.to_int() == count_entries(lines[at + 1..])
         @outages.retain(((_, end)) => end > now)
         removed.clear()
       }
@@ -174,6 +177,11 @@ pub fn Display.read(edit self, text: Str) -> List<(Text, Text)> {
 
   @outages.sort()
   reminders
+}
+
+// How many of these lines come before the next message.
+fn count_entries(lines: [Str]) -> Int {
+  lines.find_where(line => line.cut(' ').0 is "PONG" | "OK" | "UPDATE" | "REMIND") else lines.size
 }
 
 fn Display.remove(edit self, start: Str, end: Str) -> (Text, Text) {

@@ -9,10 +9,13 @@ import subprocess
 import time
 from contextlib import contextmanager
 from datetime import datetime, timedelta, timezone
+from pathlib import Path
 
 PORT = int(os.environ["PORT"])
 SUBSCRIBERS = int(os.environ.get("SUBSCRIBERS", 500))
 TOKENS = {"operator": "operator-0123456789abcdef", "supplier": "supplier-0123456789abcdef"}
+SETTINGS = os.environ | {f"{role.upper()}_TOKENS": f"test:{token}" for role, token in TOKENS.items()}
+FOLDER = "store"
 DAY = 1440
 
 # Everything happens from the day after tomorrow, so no outage begins during the run.
@@ -52,11 +55,13 @@ class Client:
         return [self.line() for _ in range(int(header[-1]))]
 
 
+def command_line(folder):
+    return [os.environ["PROGRAM"], "--listen", f"127.0.0.1:{PORT}", "--data", folder]
+
+
 @contextmanager
 def broker():
-    tokens = {f"{role.upper()}_TOKENS": f"test:{token}" for role, token in TOKENS.items()}
-    command = [os.environ["PROGRAM"], "--listen", f"127.0.0.1:{PORT}"]
-    process = subprocess.Popen(command, env=os.environ | tokens, stdout=subprocess.PIPE)
+    process = subprocess.Popen(command_line(FOLDER), env=SETTINGS, stdout=subprocess.PIPE, umask=0)
     try:
         assert process.stdout.readline().startswith(b"listening on")
         yield process
@@ -110,8 +115,21 @@ def fill_quotas(operator, supplier):
     return [span(at * 30 + (5 if at < 2000 else 0), at * 30 + 20) for at in range(88 * 48)]
 
 
+def check_second_broker():
+    """It can't start on the first one's port or folder, or without tokens."""
+    for folder, settings, code in [("other", SETTINGS, 1), (FOLDER, SETTINGS, 3), ("other", {}, 2)]:
+        run = subprocess.run(command_line(folder), env=settings, capture_output=True, timeout=60)
+        assert run.returncode == code, run
+
+
+def check_data_is_private():
+    paths = [Path(FOLDER), *Path(FOLDER).iterdir()]
+    assert len(paths) > 1 and all(path.stat().st_mode & 0o077 == 0 for path in paths), paths
+
+
 def main():
     with broker():
+        check_second_broker()
         operator, supplier = Client("operator"), Client("supplier")
         for meter in subscribe_many(operator, supplier):
             meter.input.close()
@@ -133,6 +151,8 @@ def main():
         process.terminate()
         assert comb.line() == "BYE shutdown"
         assert process.wait(10) == 0
+
+    check_data_is_private()
 
 
 main()
