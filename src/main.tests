@@ -638,10 +638,13 @@ test "a subscriber that stops reading delays nobody, and misses a cancelled cut'
     ("supplier", "TABLE busy"),
     ("supplier", "METER m1 quiet"),
   )
+
+  // With a lead of 1 no reminder falls due, so only the cancellation can wake the feed.
+  lead = each(39, 1)
   with_server(() => {
     load_busy_table()
     supply("TABLE quiet")
-    expect send("stalled", "SUBSCRIBE m1 39") == "OK 0"
+    expect send("stalled", "SUBSCRIBE m1 {lead}") == "OK 0"
     set_clock("2027-01-07T12:00")
     wait(30s)
 
