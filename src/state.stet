@@ -161,7 +161,7 @@ pub fn State.set_exempt(edit self, subject: Subject, span: Span, is_exempt: Bool
     }
   }
 
-  // So does just the named area or meter, and nothing about it but its exemptions.
+  // Nobody else's exemptions change, and nor does anything but exemptions.
   claim every other: Subject {
     other == subject or @exemptions_of(other) == (old self).exemptions_of(other)
   }

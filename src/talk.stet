@@ -89,7 +89,8 @@ fn list_outages(meter: Name) -> Text {
 }
 
 fn reply_to_command(caller: access.Staff?, command: Command) -> Text {
-  // The reply is OK just when the change has been saved.
+  // The command is run, and the reply is OK just when the store has confirmed it.
+  claim commands.run(caller, command) called
   claim (result == "OK\n") == (commands.run returned _)
 
   commands.run(caller, command) catch e {
