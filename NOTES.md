@@ -5,6 +5,7 @@ SPEC.md is a brief, so these are decisions that the owner may want to change.
 - **Who may follow a meter?** Anyone who knows its name. Outage times are public, but a meter's own exemptions, and so a hint of who its customer is, can be read this way too.
 - **Is an exemption for an area or for a meter?** Either. It holds at every stage.
 - **Should a meter that reconnects get only what it missed?** It gets its whole list again, and a reminder again if one is due, since the broker can't know what reached it.
+- **Should wrong tokens be slowed behind a tunnel?** They're slowed only for public addresses, and only if they're under 16 bytes. So behind a local TLS tunnel nobody is, and tokens have to be long and random, as in README.md.
 
 ## Rules that must always hold
 1. The newest announcement governs exactly the minutes that it covers, and no others.
@@ -24,10 +25,12 @@ SPEC.md is a brief, so these are decisions that the owner may want to change.
 - A new table, or a meter's move, applies to the past too, so it can change the start of an outage that's under way.
 - Stages and exemptions over a week old are forgotten at the next change to them. That can move the start of an outage that has lasted over a week, which is sent as a change.
 - An outage is changed if it overlaps just one new outage, which overlaps no other old one. Otherwise, as when it's split or joined, it's removed and others are added.
-- A subscriber that falls behind gets one update for several changes. A reminder that was already on its way when its cut was cancelled is followed by the removal.
+- A subscriber that falls behind gets one update for several changes. A reminder that was already on its way when its cut was cancelled is followed by the removal. If its meter was retired and added again meanwhile, its feed carries on.
+- A client that takes none of what it's being sent for a minute is dropped, with no `BYE`. One that leaves a line unfinished for 30 seconds gets `BYE idle`, even on a feed.
 - A cut that's already within the lead time when it's announced, or when the meter subscribes, gets its reminder at once. One that has begun gets none.
 - A cut gets a new reminder if its start moves, or if it's removed and later restored, but not if only its end moves.
 - A meter's exemptions go with it when it moves. An area's outlast its table, and can't be withdrawn for just one meter.
 - A `TABLE` with no slots leaves the area without cuts. Areas are never removed.
 - Any supplier may change any area or meter, and any operator may override any other. Each announcement is logged with its operator's name.
 - A meter may have several feeds at once, each with its own lead time.
+- A connection has only the role that it last signed in with.
