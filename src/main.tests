@@ -660,6 +660,22 @@ test "a subscriber that stops reading delays nobody, and misses a cancelled cut'
   })
 }
 
+test "a cut that's cancelled while its update is still being sent gets no reminder" {
+  with_server(() => {
+    load_busy_table()
+    expect send("stalled", "SUBSCRIBE m1 40") == "OK 0"
+
+    // The first cut is already within the lead time, and the connection can't hold the update.
+    announce("2027-01-07T12:00 2027-04-07T00:00 1")
+    announce("2027-01-07T12:00 2027-01-07T13:00 0")
+    wait(30s)
+
+    lines = receive("stalled")
+    expect lines.ends_with("REMOVE 2027-01-07T12:40 2027-01-07T12:50")
+    expect not lines.contains("REMIND")
+  })
+}
+
 test "a subscriber that takes nothing for a minute is dropped" {
   with_server(() => {
     load_busy_table()
