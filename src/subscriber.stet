@@ -37,6 +37,22 @@ pub fn follow(edit connection: Connection, meter: Name, lead: Lead) {
   claim after Feed.update returned news { protocol.format_news(news, _) called }
   claim after protocol.format_news returned text { Connection.send(_, text.bytes) called }
 
+  // A reminder doesn't queue behind other output, since its cut could be cancelled meanwhile.
+  claim before protocol.format_news(written, _) {
+    (written.reminders.is_empty() or written.changes.size() == 0)
+      and after Connection.send returned _ { Connection.flush returned _ }
+  }
+
+  // News is worked out afresh, from the store and the clock, after the last wait for the meter.
+  claim before protocol.format_news(_, _) {
+    (after read_line_during returned _ { Connection.flush returned _ })
+      and (after Connection.flush returned _ {
+        saved_state.Database<State>.state called and calendar.now called
+      })
+      and (after saved_state.Database<State>.state returned _ { Supply.outages called })
+      and after Supply.outages returned _ { Feed.update called }
+  }
+
   // It never waits while it owes the meter a change or a reminder about those outages.
   claim before read_line_during(_, time, _) {
     last calendar.now returned time
