@@ -25,7 +25,7 @@ SPEC.md is a brief, so these are decisions that the owner may want to change.
 - A new table, or a meter's move, applies to the past too, so it can change the start of an outage that's under way.
 - Stages and exemptions over a week old are forgotten at the next change to them. That can move the start of an outage that has lasted over a week, which is sent as a change.
 - An outage is changed if it overlaps just one new outage, which overlaps no other old one. Otherwise, as when it's split or joined, it's removed and others are added.
-- A subscriber that falls behind gets one update for several changes. A reminder that was already on its way when its cut was cancelled is followed by the removal. If its meter was retired and added again meanwhile, its feed carries on.
+- A subscriber that falls behind gets one update for several changes. Reminders wait until all earlier lines have been handed to the network, and are worked out then. One that was already on its way when its cut was cancelled is followed by the removal. If its meter was retired and added again meanwhile, its feed carries on.
 - A client that takes none of what it's being sent for a minute is dropped, with no `BYE`. One that leaves a line unfinished for 30 seconds gets `BYE idle`, even on a feed.
 - A cut that's already within the lead time when it's announced, or when the meter subscribes, gets its reminder at once. One that has begun gets none.
 - A cut gets a new reminder if its start moves, or if it's removed and later restored, but not if only its end moves.

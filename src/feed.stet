@@ -40,8 +40,9 @@ pub fn Feed.new(lead: Lead, outages: Spans, now: Minute) -> Feed {
   Feed { lead, told: outages.not_over(now), updated_at: now }
 }
 
-// Returns what the subscriber has to be told, which may be nothing. An outage that simply ends
-// isn't a change. Reminders come from here too, so that they can't be based on an older list.
+// Returns what the subscriber has to be told next, which may be nothing. An outage that simply ends
+// isn't a change. Reminders come from here too, so that they can't be based on an older list. They
+// wait for a call that has no changes, since a cut may be cancelled while those are being sent.
 pub fn Feed.update(edit self, outages: Spans, now: Minute) -> News {
   claim every span: Span {
     was_told = (old @told).list.has(span) and span.end > now
@@ -64,11 +65,12 @@ pub fn Feed.update(edit self, outages: Spans, now: Minute) -> News {
   // Nobody is reminded of a cut that has been cancelled, or that they haven't been told of.
   claim every span in result.reminders { outages.list.has(span) and @told.list.has(span) }
 
-  // Each cut gets one reminder once the lead time is reached, unless it has had one or has begun.
+  // Each cut gets one reminder once the lead time is reached and the subscriber's list is right,
+  // unless it has had one or has begun.
   claim @lead == old @lead and spans.are_apart(result.reminders)
   claim every span in outages.list {
-    result.reminders.has(span)
-      == (span.start - @lead <= now < span.start and not (old @reminded).has(span.start))
+    is_owed = span.start - @lead <= now < span.start and not (old @reminded).has(span.start)
+    result.reminders.has(span) == (is_owed and result.changes.size() == 0)
   }
 
   // A reminder is remembered for exactly as long as a cut still starts then.
@@ -82,13 +84,13 @@ pub fn Feed.update(edit self, outages: Spans, now: Minute) -> News {
   claim every time: Minute { @is_due(time) or @is_up_to_date(outages, time) }
 
   // So the subscriber's task can't spin.
-  claim not @is_due(now)
+  claim result.changes.size() > 0 or not @is_due(now)
 
   coming = outages.not_over(now)
   differences = changes.between(@told.not_over(now), coming)
   if differences.size() > 0 { @told = coming }
 
-  reminders = @reminders_due(outages, now)
+  reminders: List<Span> = if differences.size() > 0 { [] } else { @reminders_due(outages, now) }
   known = outages.list.filter(outage => @reminded.has(outage.start))
   @reminded = Set.of((known + reminders).map(outage => outage.start))
   @updated_at = now

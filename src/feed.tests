@@ -1,7 +1,12 @@
 fn cut(start: Int, end: Int) -> Span { Span { start, end } }
 
+// Updates the feed for as long as it's due, as a subscriber's task does.
 fn Feed.reminders(edit self, outages: [Span], now: Int) -> List<Span> {
-  @update(spans.join(outages), now).reminders
+  var reminders = List<Span>()
+  loop {
+    reminders.append(@update(spans.join(outages), now).reminders)
+    if not @is_due(now) { return reminders }
+  }
 }
 
 fn feed_with_lead(lead: Int) -> Feed { Feed.new(lead, Spans.new(), 0) }
@@ -31,7 +36,7 @@ test "a cut that has begun gets no reminder, and a long lead can cover several" 
 test "setting the clock back repeats nothing" {
   var feed = feed_with_lead(30)
   outages = spans.join([cut(100, 200)])
-  expect feed.update(outages, 70).reminders.size == 1
+  expect feed.reminders(outages.list, 70).size == 1
   for now in [250, 70] {
     news = feed.update(outages, now)
     expect news.changes.size() == 0 and news.reminders.is_empty()

@@ -676,6 +676,18 @@ test "a cut that's cancelled while its update is still being sent gets no remind
   })
 }
 
+test "a subscriber that was slow to take an update still gets the reminder that follows it" {
+  with_server(() => {
+    load_busy_table()
+    expect send("stalled", "SUBSCRIBE m1 40") == "OK 0"
+    announce("2027-01-07T12:00 2027-04-07T00:00 1")
+    wait(30s)
+
+    reminders = receive("stalled").lines().filter(line => line.starts_with("REMIND"))
+    expect reminders == ["REMIND 2027-01-07T12:40 2027-01-07T12:50"]
+  })
+}
+
 test "a subscriber that takes nothing for a minute is dropped" {
   with_server(() => {
     load_busy_table()

@@ -79,6 +79,7 @@ pub fn follow(edit connection: Connection, meter: Name, lead: Lead) {
       connection.send("PONG\n")
     }
 
+    connection.flush()  // This may wait, so it comes before the outages are read.
     supply = database.state().supply(meter) else return connection.send("BYE retired\n")
     now = calendar.now()
     connection.send(protocol.format_news(feed.update(supply.outages(), now), now))
