@@ -776,6 +776,22 @@ test "nobody hears of a change while it's still on its way to the disk" {
   })
 }
 
+test "a saved change is confirmed while the next one is still on its way to the disk" {
+  with_server(() => {
+    set_disk_fault(:slow(5s))
+    lines = """
+      ANNOUNCE 2027-01-07T12:00 2027-01-08T00:00 1
+      ANNOUNCE 2027-01-08T00:00 2027-01-09T00:00 2
+      """
+    expect send("operator", lines) == ""
+    wait(6s)
+    expect send("anyone", "STAGES") == "OK 1\n2027-01-07T12:00 2027-01-08T00:00 1"
+
+    power_loss()
+    expect receive("operator") == "OK"
+  })
+}
+
 // The quota is tested after the edit, so this relies on the store to undo that.
 test "an exemption that goes over the quota leaves nothing behind" {
   with_server(() => {
