@@ -29,6 +29,11 @@ pub fn handle_connection(edit connection: listener.Connection, tokens: access.To
     sender is none or (last access.Tokens.sign_in returned staff and sender == staff)
   }
 
+  // No reply is held back while a command waits for the disk.
+  claim before commands.run(_, _) {
+    after listener.Connection.send returned _ { listener.Connection.flush returned _ }
+  }
+
   var caller: access.Staff? = none
   loop {
     connection.mark_idle()  // A shutdown doesn't wait for a connection that is between requests.
