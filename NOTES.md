@@ -33,4 +33,5 @@ SPEC.md is a brief, so these are decisions that the owner may want to change.
 - A `TABLE` with no slots leaves the area without cuts. Areas are never removed.
 - Any supplier may change any area or meter, and any operator may override any other. Each announcement is logged with its operator's name.
 - A meter may have several feeds at once, each with its own lead time.
+- A client that sends several commands at once has to stay for the replies. Once one can't be sent, the rest aren't run.
 - A connection has only the role that it last signed in with.

@@ -59,7 +59,10 @@ pub fn handle_connection(edit connection: listener.Connection, tokens: access.To
       :subscribe(meter, lead) => return subscriber.follow(edit connection, meter, lead)
       :list_stages => connection.send(list_stages())
       :list_outages(meter) => connection.send(list_outages(meter))
-      :change(command) => connection.send(reply_to_command(caller, command))
+      :change(command) => {
+        connection.flush()
+        connection.send(reply_to_command(caller, command))
+      }
     }
   }
 }
