@@ -1,9 +1,10 @@
 #!/usr/bin/env python3
-"""Runs the built broker with many subscribers, at its largest sizes, and through a kill.
+"""Runs the built broker with many subscribers, at its largest sizes, through a kill, and full.
 
 PROGRAM is the program, PORT is a free port, and SUBSCRIBERS may say how many meters connect.
 """
 import os
+import resource
 import socket
 import subprocess
 import time
@@ -16,6 +17,7 @@ SUBSCRIBERS = int(os.environ.get("SUBSCRIBERS", 500))
 TOKENS = {"operator": "operator-0123456789abcdef", "supplier": "supplier-0123456789abcdef"}
 SETTINGS = os.environ | {f"{role.upper()}_TOKENS": f"test:{token}" for role, token in TOKENS.items()}
 FOLDER = "store"
+FEW_FILES = 256  # A broker with this many file descriptors is soon full.
 DAY = 1440
 
 # Everything happens from the day after tomorrow, so no outage begins during the run.
@@ -40,6 +42,10 @@ class Client:
     def send(self, *lines):
         self.socket.sendall("".join(line + "\n" for line in lines).encode())
 
+    def close(self):
+        self.input.close()
+        self.socket.close()
+
     def line(self):
         return self.input.readline().rstrip("\n")
 
@@ -60,8 +66,10 @@ def command_line(folder):
 
 
 @contextmanager
-def broker():
-    process = subprocess.Popen(command_line(FOLDER), env=SETTINGS, stdout=subprocess.PIPE, umask=0)
+def broker(folder=FOLDER, preexec_fn=None):
+    process = subprocess.Popen(
+        command_line(folder), env=SETTINGS, stdout=subprocess.PIPE, umask=0, preexec_fn=preexec_fn
+    )
     try:
         assert process.stdout.readline().startswith(b"listening on")
         yield process
@@ -127,13 +135,41 @@ def check_data_is_private():
     assert len(paths) > 1 and all(path.stat().st_mode & 0o077 == 0 for path in paths), paths
 
 
+def limit_files():
+    resource.setrlimit(resource.RLIMIT_NOFILE, (FEW_FILES, FEW_FILES))
+
+
+def check_staff_get_past_a_crowd():
+    """More meters subscribe than the broker has room for, and a cut can still be cancelled."""
+    with broker("crowded", limit_files):
+        operator, supplier = Client("operator"), Client("supplier")
+        supplier.run(table("town", ["06:00-08:30/1"]), "METER m town")
+        operator.run(f"ANNOUNCE {span(0, DAY)} 1")
+        operator.close()
+        supplier.close()
+
+        meter = Client()
+        meter.send("SUBSCRIBE m 30")
+        assert meter.listing("OK") == [span(360, 510)]
+
+        crowd = []
+        for _ in range(FEW_FILES):
+            crowd.append(Client())
+            crowd[-1].send("SUBSCRIBE m 30")
+            if crowd[-1].line() == "BYE full":
+                crowd.pop().close()
+        assert len(crowd) < FEW_FILES
+
+        Client("operator").run(f"ANNOUNCE {span(0, DAY)} 0")
+        assert meter.listing("UPDATE") == [f"REMOVE {span(360, 510)}"]
+
+
 def main():
     with broker():
         check_second_broker()
         operator, supplier = Client("operator"), Client("supplier")
         for meter in subscribe_many(operator, supplier):
-            meter.input.close()
-            meter.socket.close()
+            meter.close()
         outages = fill_quotas(operator, supplier)
 
     with broker() as process:  # The first one was killed.
@@ -153,6 +189,7 @@ def main():
         assert process.wait(10) == 0
 
     check_data_is_private()
+    check_staff_get_past_a_crowd()
 
 
 main()
