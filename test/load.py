@@ -20,6 +20,19 @@ FOLDER = "store"
 FEW_FILES = 256  # A broker with this many file descriptors is soon full.
 DAY = 1440
 
+# What each member of a crowd sends, for each way that a client other than working staff can stay.
+CROWDS = [
+    [],
+    ["SUBSCRIBE m 30"],
+    [f"LOGIN supplier {TOKENS['supplier']}", "SUBSCRIBE m 30"],
+    ["SUBSCRIBE m 0"],
+    ["PING"],
+    ["STAGES"],
+    ["OUTAGES nobody"],
+    ["RETIRE m"],
+    ["LOGIN"],
+]
+
 # Everything happens from the day after tomorrow, so no outage begins during the run.
 FIRST_DAY = datetime.now(timezone(timedelta(hours=2))).replace(hour=0, minute=0) + timedelta(days=2)
 
@@ -139,8 +152,21 @@ def limit_files():
     resource.setrlimit(resource.RLIMIT_NOFILE, (FEW_FILES, FEW_FILES))
 
 
-def check_staff_get_past_a_crowd():
-    """More meters subscribe than the broker has room for, and a cut can still be cancelled."""
+def gather_crowd(lines):
+    """Tries more clients than can fit, and returns those that are let in after sending `lines`."""
+    crowd = []
+    for _ in range(FEW_FILES):
+        client = Client()
+        client.send(*lines)
+        if any(client.line() == "BYE full" for _ in lines):
+            client.close()
+        else:
+            crowd.append(client)
+    return crowd
+
+
+def check_staff_get_past_a_crowd(lines):
+    """However the broker has been filled, staff can still get in and cancel a cut."""
     with broker("crowded", limit_files):
         operator, supplier = Client("operator"), Client("supplier")
         supplier.run(table("town", ["06:00-08:30/1"]), "METER m town")
@@ -152,16 +178,12 @@ def check_staff_get_past_a_crowd():
         meter.send("SUBSCRIBE m 30")
         assert meter.listing("OK") == [span(360, 510)]
 
-        crowd = []
-        for _ in range(FEW_FILES):
-            crowd.append(Client())
-            crowd[-1].send("SUBSCRIBE m 30")
-            if crowd[-1].line() == "BYE full":
-                crowd.pop().close()
-        assert len(crowd) < FEW_FILES
-
-        Client("operator").run(f"ANNOUNCE {span(0, DAY)} 0")
+        crowd = gather_crowd(lines)
+        operator, supplier = Client("operator"), Client("supplier")
+        operator.run(f"ANNOUNCE {span(0, DAY)} 0")
         assert meter.listing("UPDATE") == [f"REMOVE {span(360, 510)}"]
+        for client in crowd:
+            client.close()
 
 
 def main():
@@ -189,7 +211,9 @@ def main():
         assert process.wait(10) == 0
 
     check_data_is_private()
-    check_staff_get_past_a_crowd()
+    for lines in CROWDS:
+        print(f"a crowd that sends {lines}", flush=True)
+        check_staff_get_past_a_crowd(lines)
 
 
 main()
