@@ -15,6 +15,7 @@ SPEC.md is a brief, so these are decisions that the owner may want to change.
 5. I get one reminder for each cut, at my lead time, and never one for a cut that has been cancelled.
 6. Only an operator can announce a stage, and only a supplier can change tables, meters and exemptions.
 7. What the broker has confirmed survives a crash or a power failure.
+8. However many other clients stay connected, there's room for staff to sign in.
 
 ## Other rules
 - A change of stage takes effect at its own minute, even in the middle of a slot. No time is added for switching.
@@ -34,4 +35,5 @@ SPEC.md is a brief, so these are decisions that the owner may want to change.
 - Any supplier may change any area or meter, and any operator may override any other. Each announcement is logged with its operator's name.
 - A meter may have several feeds at once, each with its own lead time.
 - A client that sends several commands at once has to stay for the replies. Once one can't be sent, the rest aren't run.
+- A broker with room for under 32 connections keeps half of them for staff. The first time that it turns a client away to keep that room, it says so in its log.
 - A connection has only the role that it last signed in with.

@@ -10,6 +10,7 @@ import server/listener
 import server/saved_state
 import ./access
 import ./commands
+import ./seats { Room, Seats }
 import ./state { database }
 import ./talk
 
@@ -46,7 +47,8 @@ fn main() {
   options = cli.read<Options>("powercuts")
   tokens = access.tokens_from_env()
   folder: Path = options.data?.path() else "data"
-  with saved_state.Store = database.open_in(folder) {
+  room = Room.new(talk.options.effective_max_connections())
+  with saved_state.Store = database.open_in(folder), Seats = room {
     database.upkeep().run(() => run_listener(options.listen, tokens))
   }
 }

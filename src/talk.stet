@@ -10,6 +10,7 @@ import ./commands { Command }
 import ./names { Name }
 import ./protocol
 import ./rejection { Rejection }
+import ./seats { Seat }
 import ./spans { Span }
 import ./stages { Period }
 import ./state { database, State }
@@ -34,18 +35,32 @@ pub fn handle_connection(edit connection: listener.Connection, tokens: access.To
     after listener.Connection.send returned _ { listener.Connection.flush returned _ }
   }
 
-  var caller: access.Staff? = none
+  // Without a seat, nobody gets a feed, and only staff stay for a second request.
+  claim before subscriber.follow(_, _, _) { seats.hold returned _ }
+  claim before listener.Connection.read_line(_, _) {
+    listener.Connection.read_line never called
+      or seats.hold returned _
+      or access.Tokens.sign_in returned _
+  }
+
+  var caller: access.Staff? = none, seat: Seat? = none
   loop {
+    invariant caller is none or access.Tokens.sign_in returned _
+
     connection.mark_idle()  // A shutdown doesn't wait for a connection that is between requests.
     max_size = if caller is none { protocol.max_line_size } else { protocol.max_staff_line_size }
     line = connection.read_line(max_size)
     request = protocol.parse(line) catch reason {
+      if caller is none { seats.hold(edit seat) }
       connection.send(protocol.format_rejection(reason))
 
       // The client may be speaking another protocol, so its later lines mustn't run as commands.
       if reason is :unknown { return }
       continue
     }
+
+    is_for_staff = caller is not none or request is :sign_in(_, _)
+    if not is_for_staff or request is :subscribe(_, _) { seats.hold(edit seat) }
 
     match request {
       :sign_in(role, token) => {

@@ -59,6 +59,12 @@ class Client:
         self.input.close()
         self.socket.close()
 
+    def leave(self):
+        """Closes the connection, and waits for the broker to do the same."""
+        self.socket.shutdown(socket.SHUT_WR)
+        self.input.read()
+        self.close()
+
     def line(self):
         return self.input.readline().rstrip("\n")
 
@@ -186,6 +192,19 @@ def check_staff_get_past_a_crowd(lines):
             client.close()
 
 
+def check_seats():
+    """Meters get all but 16 of the connections that staff can, and give them back as they go."""
+    with broker("crowded", limit_files):
+        staff = gather_crowd([f"LOGIN operator {TOKENS['operator']}"])
+        for client in staff:
+            client.leave()
+        for _ in range(2):
+            meters = gather_crowd(["PING", "SUBSCRIBE m 30"])
+            assert len(meters) == len(staff) - 16, (len(meters), len(staff))
+            for meter in meters:
+                meter.leave()
+
+
 def main():
     with broker():
         check_second_broker()
@@ -214,6 +233,7 @@ def main():
     for lines in CROWDS:
         print(f"a crowd that sends {lines}", flush=True)
         check_staff_get_past_a_crowd(lines)
+    check_seats()
 
 
 main()
