@@ -350,6 +350,15 @@ test "a subscriber may ping, even in pieces, without holding up its feed" {
   })
 }
 
+test "a ping with a space after it doesn't end a feed" {
+  with_server(() => {
+    load_tables()
+    expect send("m1", "PING ") == "PONG"
+    expect send("m1", "SUBSCRIBE m1 30") == "OK 0"
+    expect send("m1", "PING ") == "PONG"
+  })
+}
+
 test "a silent subscriber stays connected, and a shutdown doesn't wait for it" {
   with_server(() => {
     load_tables()
