@@ -359,6 +359,24 @@ test "a ping with a space after it doesn't end a feed" {
   })
 }
 
+test "a feed takes just the lines as a ping that any other connection does" {
+  edges = ["", " ", "\t ", "\r", "x", " x"]
+  with_server(() => {
+    load_tables()
+    for word in ["PING", "ping", "STAGES", ""] {
+      for before in edges {
+        for after in edges {
+          line = "{before}{word}{after}"
+          is_ping = send("other", line) == "PONG"
+          expect send("m1", "SUBSCRIBE m1 30") == "OK 0"
+          expect send("m1", line) == if is_ping { "PONG" } else { "ERR unknown" }
+          for client in ["other", "m1"] { close(client) }
+        }
+      }
+    }
+  })
+}
+
 test "a silent subscriber stays connected, and a shutdown doesn't wait for it" {
   with_server(() => {
     load_tables()
