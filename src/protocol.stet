@@ -46,6 +46,11 @@ pub fn parse(line: [u8]) -> Request {
   }
 }
 
+pub fn is_ping(line: [u8]) -> Bool {
+  request = parse(line) catch _ { return false }
+  request is :ping
+}
+
 fn is_command(word: Str) -> Bool {
   word is "LOGIN" | "PING" | "SUBSCRIBE" | "STAGES" | "OUTAGES" | "ANNOUNCE" | "TABLE" | "METER"
     | "RETIRE" | "EXEMPT" | "UNEXEMPT"

@@ -75,7 +75,7 @@ pub fn follow(edit connection: Connection, meter: Name, lead: Lead) {
       minute = calendar.now()
       if news.is_due() or feed.is_due(minute) { break }
       line = read_line_during(edit connection, minute, news) else continue
-      if line != "PING" { return connection.send(protocol.format_rejection(:unknown)) }
+      if not protocol.is_ping(line) { return connection.send(protocol.format_rejection(:unknown)) }
       connection.send("PONG\n")
     }
 
