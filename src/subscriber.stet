@@ -98,7 +98,9 @@ fn watch(meter: Name, seen: Supply) -> Watch {
 fn read_line_during(edit connection: Connection, minute: Minute, news: Watch) -> List<u8>? {
   // Nothing is held back during the wait, which is for no longer than the rest of the minute.
   claim before Connection.wait_for_more_input_or(_, _, limit, _) {
-    Connection.flush returned _ and last calendar.time_left_in(minute, _) returned limit
+    Connection.flush returned _
+      and last Clock.now returned moment
+      and last calendar.time_left_in(minute, moment) returned limit
   }
 
   connection.flush()

@@ -7,6 +7,7 @@ import server/saved_state
 import ./access
 import ./calendar
 import ./commands { Command }
+import ./feed
 import ./names { Name }
 import ./protocol
 import ./rejection { Rejection }
@@ -25,9 +26,31 @@ pub const options: listener.Options = listener.Options {
 }
 
 pub fn handle_connection(edit connection: listener.Connection, tokens: access.Tokens) {
-  // A command runs as whoever last signed in on this connection, or as nobody.
+  // A command runs as whoever last signed in on this connection, or as nobody if nobody has.
   claim before commands.run(sender, _) {
-    sender is none or (last access.Tokens.sign_in returned staff and sender == staff)
+    if access.Tokens.sign_in called {
+      last access.Tokens.sign_in returned staff and sender == staff
+    } else {
+      sender is none
+    }
+  }
+
+  // A command or a subscription is passed on as it was read.
+  claim before commands.run(_, command) {
+    last protocol.parse returned asked and asked == :change(command)
+  }
+
+  claim before subscriber.follow(_, meter, lead) {
+    last protocol.parse returned asked and asked == :subscribe(meter, lead)
+  }
+
+  // Except on a feed, all that's sent in answer to a command is the reply from running it.
+  claim before listener.Connection.send(_, bytes) {
+    if feed.Feed.new never called and last protocol.parse returned asked and asked is :change(_) {
+      last reply_to_command returned reply
+        and bytes == reply.bytes
+        and after protocol.parse returned _ { reply_to_command called }
+    }
   }
 
   // No reply is held back while a command waits for the disk.
