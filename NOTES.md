@@ -5,7 +5,12 @@ SPEC.md is a brief, so these are decisions that the owner may want to change.
 - **Who may follow a meter?** Anyone who knows its name. Outage times are public, but a meter's own exemptions, and so a hint of who its customer is, can be read this way too.
 - **Is an exemption for an area or for a meter?** Either. It holds at every stage.
 - **Should a meter that reconnects get only what it missed?** It gets its whole list again, and a reminder again if one is due, since the broker can't know what reached it.
-- **Should wrong tokens be slowed behind a tunnel?** They're slowed only for public addresses, and only if they're under 16 bytes. So behind a local TLS tunnel nobody is, and tokens have to be long and random, as in README.md.
+- **Should wrong tokens be slowed behind a tunnel?** They're slowed only for public addresses, and only if they're under 16 bytes. So behind a local TLS tunnel nobody is, and tokens have to be long and random, as in README.md. A short one is accepted with a warning, and could be refused instead.
+- **Should a meter acknowledge its reminders?** It doesn't, so one that's handed to the network just before its cut is cancelled still arrives, followed by the removal. On a slow link that may be long after the cancellation.
+- **Should the start of an outage that's under way ever move?** It does, as a `CHANGE`, after a new table or a move, or when it has lasted over a week and older stages or exemptions are forgotten. The new start may be a time when the power was on. Keeping it would need a saved history of outages.
+- **Should old exemptions be forgotten by the clock alone?** They are. If the clock is months fast, one `EXEMPT` or `UNEXEMPT` erases those months of that area's or meter's exemptions for good. They could be kept until their quota is reached instead.
+- **Should `RETIRE` end a stalled feed if the meter is added again before it catches up?** It doesn't, and the feed gets the new meter's outages. Anyone may follow that meter anyway.
+- **How much memory should a connection be allowed for?** 64 KB, which covers 90 days of an ordinary table. At the quotas a feed takes about 220 KB, so a full broker could run out. Allowing 256 KB would fit a quarter as many meters where memory is the limit.
 
 ## Rules that must always hold
 1. The newest announcement governs exactly the minutes that it covers, and no others.

@@ -22,7 +22,7 @@ pub const options: listener.Options = listener.Options {
   request_read_timeout: 30s,
   shutdown_timeout: 4s,
   files_per_connection: 0,
-  memory_per_connection: 64 << 10,  // A subscriber takes about 22 KB, and more for a long list.
+  memory_per_connection: 64 << 10,  // A feed takes about 34 KB, or 54 KB with 90 days of cuts.
 }
 
 pub fn handle_connection(edit connection: listener.Connection, tokens: access.Tokens) {
