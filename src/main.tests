@@ -1,10 +1,11 @@
 // These tests run the real main on a simulated network, disk and clock.
 import random
+import shlex
 import tasks
 import time
 import server/scenarios {
-  checkpoint, close, count_writes_containing, move_clock, power_loss, send_sigterm, set_disk_fault,
-  start, wait, write_bytes, write_bytes_until,
+  checkpoint, close, count_writes_containing, move_clock, power_loss, run_command, send_sigterm,
+  set_disk_fault, start, wait, write_bytes, write_bytes_until,
 }
 import ./model { Display, Model, stamp }
 
@@ -612,6 +613,66 @@ test "no token is ever logged, saved or sent back" {
       expect since.places_reached(secret) == [] and count_writes_containing(secret) == 0
     }
   })
+}
+
+// ## Tokens
+
+// Returns the standard error of a broker that has to refuse to start.
+fn refusal(operators: Str, suppliers: Str) -> Text {
+  variables = "OPERATOR_TOKENS={shlex.quote(operators)} SUPPLIER_TOKENS={shlex.quote(suppliers)}"
+  broker = scenarios.start_command("{variables} --listen 127.0.0.1:8090")
+  wait(5s)
+  expect broker.exit_code() == 2 and broker.stdout() == ""
+  broker.stderr()
+}
+
+test "a broker with a short token doesn't start, and doesn't say whose it is" {
+  scenarios.run(main, autostart: false, () => {
+    message = refusal("olga:4821", "sipho:{"s".repeat(32)}")
+    expect message.contains("OPERATOR_TOKENS") and message.contains("16")
+    expect not message.contains("4821") and not message.contains("olga")
+  })
+}
+
+test "a token of 15 bytes is too short in either form, and one of 16 is enough" {
+  long = "s".repeat(32)
+  is_json = each(false, true)
+  scenarios.run(main, autostart: false, () => {
+    operators = "olga:{operator_token}"
+    too_short = listing([("sipho", long), ("sara", "t".repeat(15))], is_json)
+    expect refusal(operators, too_short).contains("SUPPLIER_TOKENS")
+
+    start_with(operators, listing([("sipho", long), ("sara", "t".repeat(16))], is_json))
+    for token in [long, "t".repeat(16)] {
+      expect send("supplier", "LOGIN supplier {token}") == "OK"
+    }
+  })
+}
+
+test "a role may have no tokens" {
+  scenarios.run(main, autostart: false, () => {
+    start_with("olga:{operator_token}", "\{}")
+    expect send("operator", "LOGIN operator {operator_token}") == "OK"
+    expect send_last("supplier", "LOGIN supplier {supplier_token}") == "ERR token"
+  })
+}
+
+fn start_with(operators: Str, suppliers: Str) {
+  start([
+    "--listen",
+    "127.0.0.1:8090",
+    "OPERATOR_TOKENS={operators}",
+    "SUPPLIER_TOKENS={suppliers}",
+  ])
+}
+
+// A variable's value that gives each name its token.
+fn listing(holders: [(Text, Text)], is_json: Bool) -> Text {
+  if not is_json {
+    return holders.map(((name, token)) => "{name}:{token}").join(",")
+  }
+
+  "\{{holders.map(((name, token)) => "\"{token}\": \"{name}\"").join(", ")}}"
 }
 
 // ## Races and failures

@@ -149,6 +149,15 @@ def check_second_broker():
         assert run.returncode == code, run
 
 
+def check_short_token():
+    """The broker stops before it makes its folder or tries its port, which is taken."""
+    settings = SETTINGS | {"OPERATOR_TOKENS": "olga:4821"}
+    run = subprocess.run(command_line("unmade"), env=settings, capture_output=True, timeout=60)
+    assert run.returncode == 2 and not Path("unmade").exists(), run
+    assert b"OPERATOR_TOKENS" in run.stderr and b"16" in run.stderr, run
+    assert b"4821" not in run.stderr and b"olga" not in run.stderr, run
+
+
 def check_data_is_private():
     paths = [Path(FOLDER), *Path(FOLDER).iterdir()]
     assert len(paths) > 1 and all(path.stat().st_mode & 0o077 == 0 for path in paths), paths
@@ -208,6 +217,7 @@ def check_seats():
 def main():
     with broker():
         check_second_broker()
+        check_short_token()
         operator, supplier = Client("operator"), Client("supplier")
         for meter in subscribe_many(operator, supplier):
             meter.close()
