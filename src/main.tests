@@ -649,9 +649,37 @@ test "a token of 15 bytes is too short in either form, and one of 16 is enough" 
   })
 }
 
+// What counts is the bytes that a client sends, and not the token's characters, how it's spelled in
+// JSON or the name beside it.
+test "the broker starts just when every token has 16 bytes, wherever and however it's written" {
+  role = each("operator", "supplier")
+  is_json = each(false, true)
+  (first, first_in_json) = each(("t", "t"), (":", ":"), ("é", "é"), ("}", `\u007d`))
+  scenarios.run(main, autostart: false, () => {
+    for size in 2..=17 {
+      rest = "9".repeat(size - first.size)
+      var holders: List<(Text, Text)> = [("ann", operator_token), ("ben", supplier_token)]
+      name = if size % 2 == 0 { "zola" } else { "zola-with-a-very-long-name" }
+      holders.insert(size % 3, (name, "{if is_json { first_in_json } else { first }}{rest}"))
+
+      listed = listing(holders, is_json)
+      padded = if is_json and size % 4 == 0 { " {listed} " } else { listed }
+      (operators, suppliers) = if role == "operator" { (padded, `{}`) } else { (`{}`, padded) }
+      if size < 16 {
+        message = refusal(operators, suppliers)
+        expect message.contains("{role.upper_ascii()}_TOKENS") and message.contains("16")
+        expect not message.contains("zola") and not message.contains("9")
+      } else {
+        start_with(operators, suppliers)
+        expect send("staff {size}", "LOGIN {role} {first}{rest}") == "OK"
+      }
+    }
+  })
+}
+
 test "a role may have no tokens" {
   scenarios.run(main, autostart: false, () => {
-    start_with("olga:{operator_token}", "\{}")
+    start_with("olga:{operator_token}", `{}`)
     expect send("operator", "LOGIN operator {operator_token}") == "OK"
     expect send_last("supplier", "LOGIN supplier {supplier_token}") == "ERR token"
   })
