@@ -5,7 +5,6 @@ SPEC.md is a brief, so these are decisions that the owner may want to change.
 - **Who may follow a meter?** Anyone who knows its name. Outage times are public, but a meter's own exemptions, and so a hint of who its customer is, can be read this way too.
 - **Is an exemption for an area or for a meter?** Either. It holds at every stage.
 - **Should a meter that reconnects get only what it missed?** It gets its whole list again, and a reminder again if one is due, since the broker can't know what reached it.
-- **Should wrong tokens be slowed behind a tunnel?** They're slowed only for public addresses, and only if they're under 16 bytes. So behind a local TLS tunnel nobody is, and tokens have to be long and random, as in README.md. A short one is accepted with a warning, and could be refused instead.
 - **Should a meter acknowledge its reminders?** It doesn't, so one that's handed to the network just before its cut is cancelled still arrives, followed by the removal. On a slow link that may be long after the cancellation.
 - **Should the start of an outage that's under way ever move?** It does, as a `CHANGE`, after a new table or a move, or when it has lasted over a week and older stages or exemptions are forgotten. The new start may be a time when the power was on. Keeping it would need a saved history of outages.
 - **Should old exemptions be forgotten by the clock alone?** They are. If the clock is months fast, one `EXEMPT` or `UNEXEMPT` erases those months of that area's or meter's exemptions for good. They could be kept until their quota is reached instead.
@@ -21,6 +20,7 @@ SPEC.md is a brief, so these are decisions that the owner may want to change.
 6. Only an operator can announce a stage, and only a supplier can change tables, meters and exemptions.
 7. What the broker has confirmed survives a crash or a power failure.
 8. However many other clients stay connected, there's room for staff to sign in.
+9. The broker never runs with a token under 16 bytes.
 
 ## Other rules
 - A change of stage takes effect at its own minute, even in the middle of a slot. No time is added for switching.
@@ -41,4 +41,6 @@ SPEC.md is a brief, so these are decisions that the owner may want to change.
 - A meter may have several feeds at once, each with its own lead time.
 - A client that sends several commands at once has to stay for the replies. Once one can't be sent, the rest aren't run.
 - A broker with room for under 32 connections keeps half of them for staff. The first time that it turns a client away to keep that room, it says so in its log.
+- The message about a short token names its variable and the minimum. It shows no token and no holder's name, since the two may have been swapped.
+- Wrong tokens are slowed only for public addresses, and only if they're under 16 bytes.
 - A connection has only the role that it last signed in with.

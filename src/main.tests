@@ -677,6 +677,15 @@ test "the broker starts just when every token has 16 bytes, wherever and however
   })
 }
 
+test "a list of tokens that's malformed is refused, and isn't shown" {
+  operators = each("4821", "olga:", "olga:4821,", `{"4821": "olga"`, `{"4821": ["olga"]}`)
+  scenarios.run(main, autostart: false, () => {
+    message = refusal(operators, `{}`)
+    expect message.contains("OPERATOR_TOKENS")
+    expect not message.contains("4821") and not message.contains("olga")
+  })
+}
+
 test "a role may have no tokens" {
   scenarios.run(main, autostart: false, () => {
     start_with("olga:{operator_token}", `{}`)
