@@ -264,6 +264,68 @@ test "an exemption that ended under a week ago still says when the outage after 
   })
 }
 
+// The meters m1 and clinic are in an area that's off from 10:00 to 12:30 tomorrow.
+fn load_clinic() {
+  supply("TABLE soweto 8/10:00-12:30/1")
+  supply("METER m1 soweto")
+  supply("METER clinic soweto")
+  announce("2027-01-08T00:00 2027-01-09T00:00 2")
+  supply("EXEMPT meter clinic 2027-01-01T00:00 2028-01-01T00:00")
+}
+
+fn supply_while_clock_is_fast(line: Str) {
+  set_clock("2027-06-07T12:00")
+  supply(line)
+  set_clock("2027-01-07T12:00")
+}
+
+test "a clinic stays exempt when it's given another exemption while the clock is fast" {
+  with_server(() => {
+    load_clinic()
+    supply_while_clock_is_fast("EXEMPT meter clinic 2028-02-01T00:00 2028-02-02T00:00")
+    expect send("anyone", "OUTAGES clinic") == "OK 0"
+
+    restart_after_power_loss()
+    expect send("later", "OUTAGES clinic") == "OK 0"
+    expect send("later", "OUTAGES m1") == "OK 1\n2027-01-08T10:00 2027-01-08T12:30"
+  })
+}
+
+test "an area loses just the minutes that are withdrawn while the clock is fast" {
+  with_server(() => {
+    load_clinic()
+    supply("EXEMPT area soweto 2027-01-08T10:00 2027-01-08T11:00")
+    supply_while_clock_is_fast("UNEXEMPT area soweto 2027-01-08T10:30 2027-01-08T11:00")
+    expect send("anyone", "OUTAGES m1") == "OK 1\n2027-01-08T10:30 2027-01-08T12:30"
+  })
+}
+
+// Grants that many separate exemptions, of a minute each, from the start of a day.
+fn grant_many(subject: Str, day: Str, count: Int) {
+  lines = List.filled_by(count, at => {
+    hour = "{day}T{(at / 30).zero_pad(2)}"
+    minute = at % 30 * 2
+    "EXEMPT {subject} {hour}:{minute.zero_pad(2)} {hour}:{(minute + 1).zero_pad(2)}\n"
+  })
+
+  replies =
+    write_bytes_until("supplier", lines.join(""), 1m, reply => reply.bytes().size >= 3 * count)
+  expect replies.bytes() == "OK\n".repeat(count)
+}
+
+test "old exemptions make room for new ones, until there are none left to forget" {
+  with_server(() => {
+    load_clinic()
+    supply("EXEMPT area soweto 2027-01-08T10:00 2027-01-08T10:30")
+    supply("METER m2 soweto")
+    grant_many("meter m2", "2026-11-01", 400)
+    grant_many("meter m2", "2027-03-01", 600)
+    grant_many("meter m2", "2027-04-01", 400)
+    expect send("supplier", "EXEMPT meter m2 2027-01-08T12:00 2027-01-08T12:30") == "ERR full"
+    expect send("anyone", "OUTAGES m2") == "OK 1\n2027-01-08T10:30 2027-01-08T12:30"
+  })
+}
+
 test "an exemption needs an area or a meter that exists" {
   with_server(() => {
     load_tables()
