@@ -34,6 +34,15 @@ spec fn Command.is_about(self, meter: Name, area: Name?, minute: Minute) -> Bool
   }
 }
 
+// Whether the command asks for that area or meter to stop being exempt at that minute.
+spec fn Command.withdraws(self, subject: Subject, minute: Minute) -> Bool {
+  match self {
+    :set_exempt(named, span, false) => subject == named and span.covers(minute)
+    :retire_meter(name) => subject == :meter(name)
+    else => false
+  }
+}
+
 // Returns once the change is on disk.
 pub fn run(caller: Staff?, command: Command) {
   // Only an operator's announcement, and only a supplier's other commands, reach the store.
@@ -70,6 +79,19 @@ pub fn apply(edit state: State, command: Command, now: Minute) {
         if is_recent(minute, now)
             and not command.is_about(meter, (old state).area_of(meter), minute) {
           state.is_cut(meter, minute) == (old state).is_cut(meter, minute)
+        }
+      }
+    }
+  }
+
+  // Whatever the clock says, nobody below their quota loses an exempt minute unless it's withdrawn.
+  claim if succeeds {
+    every subject: Subject {
+      every minute: Minute {
+        if (old state).exemptions_of(subject) is some(held)
+            and held.list.size < 1_000
+            and spans.covers(held.list, minute) {
+          state.is_exempt(subject, minute) or command.withdraws(subject, minute)
         }
       }
     }
