@@ -7,7 +7,6 @@ SPEC.md is a brief, so these are decisions that the owner may want to change.
 - **Should a meter that reconnects get only what it missed?** It gets its whole list again, and a reminder again if one is due, since the broker can't know what reached it.
 - **Should a meter acknowledge its reminders?** It doesn't, so one that's handed to the network just before its cut is cancelled still arrives, followed by the removal. On a slow link that may be long after the cancellation.
 - **Should the start of an outage that's under way ever move?** It does, as a `CHANGE`, after a new table or a move, or when it has lasted over a week and older stages or exemptions are forgotten. The new start may be a time when the power was on. Keeping it would need a saved history of outages.
-- **Should old exemptions be forgotten by the clock alone?** They are. If the clock is months fast, one `EXEMPT` or `UNEXEMPT` erases those months of that area's or meter's exemptions for good. They could be kept until their quota is reached instead.
 - **Should `RETIRE` end a stalled feed if the meter is added again before it catches up?** It doesn't, and the feed gets the new meter's outages. Anyone may follow that meter anyway.
 - **How much memory should a connection be allowed for?** 64 KB, which covers 90 days of an ordinary table. At the quotas a feed takes about 220 KB, so a full broker could run out. Allowing 256 KB would fit a quarter as many meters where memory is the limit.
 
@@ -21,6 +20,7 @@ SPEC.md is a brief, so these are decisions that the owner may want to change.
 7. What the broker has confirmed survives a crash or a power failure.
 8. However many other clients stay connected, there's room for staff to sign in.
 9. The broker never runs with a token under 16 bytes.
+10. Below its quota, an area or meter loses no exempt minute unless a supplier withdraws it or retires the meter.
 
 ## Other rules
 - A change of stage takes effect at its own minute, even in the middle of a slot. No time is added for switching.
@@ -29,7 +29,8 @@ SPEC.md is a brief, so these are decisions that the owner may want to change.
 - `STAGES` lists what's left of each announcement, without joining neighbors at the same stage.
 - An outage that's under way is still a coming one, and keeps its real start. If it's cut short so that it's already over, it's removed. One that simply ends causes no message.
 - A new table, or a meter's move, applies to the past too, so it can change the start of an outage that's under way.
-- Stages and exemptions over a week old are forgotten at the next change to them. That can move the start of an outage that has lasted over a week, which is sent as a change.
+- Exempt minutes that touch count as one exemption, so an `UNEXEMPT` that splits one can go over the quota.
+- Stages over a week old are forgotten at the next announcement, and exemptions only at their quota. Either can move the start of an outage that has lasted over a week, which is sent as a change.
 - An outage is changed if it overlaps just one new outage, which overlaps no other old one. Otherwise, as when it's split or joined, it's removed and others are added.
 - A subscriber that falls behind gets one update for several changes. Reminders wait until all earlier lines have been handed to the network, and are worked out then. One that was already on its way when its cut was cancelled is followed by the removal. If its meter was retired and added again meanwhile, its feed carries on.
 - A client that takes none of what it's being sent for a minute is dropped, with no `BYE`. One that leaves a line unfinished for 30 seconds gets `BYE idle`, even on a feed.

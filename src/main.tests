@@ -241,7 +241,7 @@ test "exemptions outlast a new table and a move" {
   })
 }
 
-test "an exemption that ended under a week ago still says when the outage after it began" {
+test "an old exemption still says when the outage after it began, until its room is needed" {
   with_server(() => {
     subject = each("area dark", "meter m1")
     supply("TABLE dark {List.filled_by(31, at => "{at + 1}/00:00-24:00/1").join(" ")}")
@@ -249,7 +249,6 @@ test "an exemption that ended under a week ago still says when the outage after 
     announce("2027-01-07T00:00 2027-02-01T00:00 1")
     supply("EXEMPT {subject} 2027-01-07T12:00 2027-01-07T13:00")
 
-    // This is the last minute at which any of the exemption is kept.
     set_clock("2027-01-14T12:59")
     expect send("m1", "SUBSCRIBE m1 30") == "OK 1\n2027-01-07T13:00 2027-02-01T00:00"
     supply("EXEMPT {subject} 2027-03-01T00:00 2027-03-02T00:00")
@@ -257,6 +256,13 @@ test "an exemption that ended under a week ago still says when the outage after 
 
     set_clock("2027-01-14T13:00")
     supply("UNEXEMPT {subject} 2027-03-01T00:00 2027-03-02T00:00")
+    expect receive("m1") == ""
+
+    // Once it's over a week old, it's forgotten by the first change that goes over the quota.
+    grant_many(subject, "2027-03-01", 500)
+    grant_many(subject, "2027-03-02", 499)
+    expect receive("m1") == ""
+    grant_many(subject, "2027-03-03", 1)
     expect receive("m1") == """
       UPDATE 2027-01-14T13:00 1
       CHANGE 2027-01-07T13:00 2027-02-01T00:00 2027-01-07T00:00 2027-02-01T00:00

@@ -152,12 +152,13 @@ pub fn State.retire_meter(edit self, name: Name) {
 // ## Exemptions
 
 pub fn State.set_exempt(edit self, subject: Subject, span: Span, is_exempt: Bool, now: Minute) {
-  // Just the named minutes change, apart from those over a week old, which are forgotten.
-  claim if succeeds {
+  // Just the named minutes change, unless that would leave too many exemptions. Then those over a
+  // week old are forgotten.
+  claim if succeeds and (old self).exemptions_of(subject) is some(held) {
     every minute: Minute {
-      was_exempt = (old self).is_exempt(subject, minute)
-      @is_exempt(subject, minute)
-        == (is_recent(minute, now) and if span.covers(minute) { is_exempt } else { was_exempt })
+      is_asked = if span.covers(minute) { is_exempt } else { covers(held.list, minute) }
+      is_kept = count_after(held, span, is_exempt) <= 1_000 or is_recent(minute, now)
+      @is_exempt(subject, minute) == (is_asked and is_kept)
     }
   }
 
@@ -191,11 +192,22 @@ pub fn State.set_exempt(edit self, subject: Subject, span: Span, is_exempt: Bool
   }
 }
 
+// How many exemptions the change would leave, if none were forgotten.
+spec fn count_after(exemptions: Spans, span: Span, is_exempt: Bool) -> Int {
+  var changed = copy exemptions
+  changed.set(span, is_exempt)
+  changed.list.size
+}
+
 fn edit_exemptions(edit exemptions: Spans, span: Span, is_exempt: Bool, now: Minute) {
   claim succeeds == (exemptions.list.size <= 1_000)
   claim exemptions.list.size <= (old exemptions).list.size + 1
 
   exemptions.set(span, is_exempt)
+  if exemptions.list.size <= max_exemptions { return }
+
+  // The clock may be wrong, so it decides what to forget only when there's no other way to make
+  // room.
   if distant_past(now) is some(past) { exemptions.set(past, false) }
   if exemptions.list.size > max_exemptions { fail Rejection.full }
 }

@@ -70,3 +70,23 @@ test "at the quota of exemptions a new one is refused, until old ones are forgot
   expect draft.set_exempt(subject, extra, true, today) fails :full
   state.set_exempt(subject, extra, true, today + week + 1)
 }
+
+test "a withdrawal that splits an exemption counts toward the quota too" {
+  subject = each(Subject.area("area"), Subject.meter("m"))
+  var state = always_off()
+  state.announce(span(0, 30), 1, today)
+  state.set_exempt(subject, span(0, 30), true, today)
+  for at in 1..1_000 {
+    state.set_exempt(subject, span(100 * at, 100 * at + 3), true, today)
+  }
+
+  // Splitting one makes 1,001, and cutting the first one short doesn't make room.
+  var draft = copy state
+  expect draft.set_exempt(subject, span(101, 102), false, today + week + 29) fails :full
+
+  // Once the first has gone, there's room. Until it's needed, nothing goes.
+  state.set_exempt(subject, span(100, 101), false, today + week + 30)
+  expect state.outages() == []
+  state.set_exempt(subject, span(201, 202), false, today + week + 30)
+  expect state.outages() == [span(0, 30)]
+}
