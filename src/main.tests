@@ -881,6 +881,58 @@ test "a subscriber that was slow to take an update still gets the reminder that 
   })
 }
 
+// Adds a meter that's off for ten minutes of every half hour.
+fn load_busiest_table(meter: Str) {
+  var table = "TABLE busy"
+  for day in 1..=31 {
+    for hour in 0..24 {
+      for (from, to) in [("00", "10"), ("30", "40")] {
+        table.add(" {day}/{hour.zero_pad(2)}:{from}-{hour.zero_pad(2)}:{to}/1")
+      }
+    }
+  }
+
+  supply(table)
+  supply("METER {meter} busy")
+}
+
+// Leaves the connection "stalled" partway through an update that adds 3,888 outages, and returns
+// the reply to its SUBSCRIBE.
+fn stall_feed(meter: Str) -> Text {
+  load_busiest_table(meter)
+  supply("TABLE soweto 8/10:00-12:30/1 11/10:00-12:30/1")
+  announce("2027-01-08T00:00 2027-01-09T00:00 2")
+  first_lines = send("stalled", "SUBSCRIBE {meter} 1")
+  for stage in [1, 0, 1] { announce("2027-01-10T00:00 2027-04-01T00:00 {stage}") }
+  first_lines
+}
+
+test "a stalled feed ends when its meter is retired, though the name is used again" {
+  (meter, area) = each(("m3", "soweto"), ("m4", "busy"))
+  with_server(() => {
+    _ = stall_feed(meter)
+    supply("RETIRE {meter}")
+    supply("METER {meter} {area}")
+
+    lines = receive_last("stalled").lines()
+    expect lines[0] == "UPDATE 2027-01-07T12:00 3888" and lines[3_889..] == ["BYE retired"]
+    expect lines[1..3_889].all(line => line.ends_with(":10") or line.ends_with(":40"))
+
+    expect send("new", "SUBSCRIBE {meter} 1") == send("anyone", "OUTAGES {meter}")
+    expect send("new", "PING") == "PONG"
+  })
+}
+
+test "a stalled feed carries on when its meter is moved" {
+  with_server(() => {
+    first_lines = stall_feed("m5")
+    supply("METER m5 soweto")
+    expect outages_after([first_lines, receive("stalled")])
+      == outages_after([send("anyone", "OUTAGES m5")])
+    expect send("stalled", "PING") == "PONG"
+  })
+}
+
 test "a subscriber that takes nothing for a minute is dropped" {
   with_server(() => {
     load_busy_table()
