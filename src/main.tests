@@ -933,6 +933,68 @@ test "a stalled feed carries on when its meter is moved" {
   })
 }
 
+type Lag = keeping_up | in_first_list | in_update
+
+test "however far behind it is, a feed ends just when its own meter has been retired" {
+  lag = each(Lag.all)
+  var rng = random.new(each(0..8))
+  with_server(() => {
+    load_tables()
+    load_busy_table()
+    if rng.below(2) == 0 { supply("RETIRE m1") }
+    if rng.below(2) == 0 { restart_after_power_loss() }
+    supply("METER m1 busy")
+
+    var texts = List<Text>()
+    if lag is not :in_first_list { texts.push(send("feed", "SUBSCRIBE m1 1")) }
+    announce("2027-01-07T12:00 2027-04-07T00:00 1")
+    if lag is :in_first_list {
+      _ = write_bytes_until("feed", "SUBSCRIBE m1 1\n", 0s, _ => true)
+    }
+
+    var own_outages = send("anyone", "OUTAGES m1"), is_retired = false
+    for _ in 0..3 {
+      if lag is :keeping_up and not is_retired { texts.push(receive("feed")) }
+      meter = ["m1", "m2"][rng.below(2)]
+      if rng.below(2) == 0 {
+        supply("RETIRE {meter}")
+        is_retired = is_retired or meter == "m1"
+      }
+
+      supply("METER {meter} {["busy", "soweto", "langa"][rng.below(3)]}")
+      if not is_retired and lag is :keeping_up { own_outages = send("anyone", "OUTAGES m1") }
+    }
+
+    if is_retired {
+      // It has just what was being sent before then.
+      rest = receive_last("feed")
+      expect rest.ends_with("BYE retired")
+      expect outages_after(texts + [rest.trim_suffix("BYE retired")])
+        == outages_after([own_outages])
+    } else {
+      expect outages_after(texts + [receive("feed")])
+        == outages_after([send("anyone", "OUTAGES m1")])
+      expect send("feed", "PING") == "PONG"
+    }
+  })
+}
+
+test "a feed that's keeping up ends when one supplier retires its meter as another adds it" {
+  with_server(() => {
+    load_tables()
+    expect send("second supplier", "LOGIN supplier {supplier_token}") == "OK"
+    expect send("m1", "SUBSCRIBE m1 30") == "OK 0"
+
+    requests: List<(Text, Text)> = [
+      ("supplier", "RETIRE m1"),
+      ("second supplier", "METER m1 soweto"),
+    ]
+    replies = simulate(only: [], () => tasks.map(requests, ((client, line)) => send(client, line)))
+    expect replies == ["OK", "OK"]
+    expect receive_last("m1") == "BYE retired"
+  })
+}
+
 test "a subscriber that takes nothing for a minute is dropped" {
   with_server(() => {
     load_busy_table()
