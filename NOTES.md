@@ -7,7 +7,6 @@ SPEC.md is a brief, so these are decisions that the owner may want to change.
 - **Should a meter that reconnects get only what it missed?** It gets its whole list again, and a reminder again if one is due, since the broker can't know what reached it.
 - **Should a meter acknowledge its reminders?** It doesn't, so one that's handed to the network just before its cut is cancelled still arrives, followed by the removal. On a slow link that may be long after the cancellation.
 - **Should the start of an outage that's under way ever move?** It does, as a `CHANGE`, after a new table or a move, or when it has lasted over a week and older stages or exemptions are forgotten. The new start may be a time when the power was on. Keeping it would need a saved history of outages.
-- **Should `RETIRE` end a stalled feed if the meter is added again before it catches up?** It doesn't, and the feed gets the new meter's outages. Anyone may follow that meter anyway.
 - **How much memory should a connection be allowed for?** 64 KB, which covers 90 days of an ordinary table. At the quotas a feed takes about 220 KB, so a full broker could run out. Allowing 256 KB would fit a quarter as many meters where memory is the limit.
 
 ## Rules that must always hold
@@ -21,6 +20,7 @@ SPEC.md is a brief, so these are decisions that the owner may want to change.
 8. However many other clients stay connected, there's room for staff to sign in.
 9. The broker never runs with a token under 16 bytes.
 10. Below its quota, an area or meter loses no exempt minute unless a supplier withdraws it or retires the meter.
+11. A feed is never told anything about a meter that was added after its own was retired.
 
 ## Other rules
 - A change of stage takes effect at its own minute, even in the middle of a slot. No time is added for switching.
@@ -32,11 +32,11 @@ SPEC.md is a brief, so these are decisions that the owner may want to change.
 - Exempt minutes that touch count as one exemption, so an `UNEXEMPT` that splits one can go over the quota.
 - Stages over a week old are forgotten at the next announcement, and exemptions only at their quota. Either can move the start of an outage that has lasted over a week, which is sent as a change.
 - An outage is changed if it overlaps just one new outage, which overlaps no other old one. Otherwise, as when it's split or joined, it's removed and others are added.
-- A subscriber that falls behind gets one update for several changes. Reminders wait until all earlier lines have been handed to the network, and are worked out then. One that was already on its way when its cut was cancelled is followed by the removal. If its meter was retired and added again meanwhile, its feed carries on.
-- A client that takes none of what it's being sent for a minute is dropped, with no `BYE`. One that leaves a line unfinished for 30 seconds gets `BYE idle`, even on a feed.
+- A subscriber that falls behind gets one update for several changes. Reminders wait until all earlier lines have been handed to the network, and are worked out then. One that was already on its way when its cut was cancelled is followed by the removal.
+- A client that takes none of what it's being sent for a minute is dropped, with no `BYE`, even if its meter has been retired. One that leaves a line unfinished for 30 seconds gets `BYE idle`, even on a feed.
 - A cut that's already within the lead time when it's announced, or when the meter subscribes, gets its reminder at once. One that has begun gets none.
 - A cut gets a new reminder if its start moves, or if it's removed and later restored, but not if only its end moves.
-- A meter's exemptions go with it when it moves. An area's outlast its table, and can't be withdrawn for just one meter.
+- A meter's feeds and exemptions go with it when it moves. An area's exemptions outlast its table, and can't be withdrawn for just one meter.
 - A `TABLE` with no slots leaves the area without cuts. Areas are never removed.
 - Any supplier may change any area or meter, and any operator may override any other. Each announcement is logged with its operator's name.
 - A meter may have several feeds at once, each with its own lead time.

@@ -97,6 +97,20 @@ pub fn apply(edit state: State, command: Command, now: Minute) {
     }
   }
 
+  // A meter keeps its serial until it's retired, and a new one gets a serial that none has had.
+  claim state.last_serial() >= (old state).last_serial()
+  claim if succeeds {
+    every meter: Name {
+      if command == :retire_meter(meter) {
+        state.serial_of(meter) is none
+      } else if (old state).serial_of(meter) is some(serial) {
+        state.serial_of(meter) == serial
+      } else if state.serial_of(meter) is some(serial) {
+        (old state).last_serial() < serial <= state.last_serial()
+      }
+    }
+  }
+
   // No cut is left where stage 0 has just been announced, or an exemption granted.
   claim if succeeds and command is :announce(_, 0) | :set_exempt(_, _, true) {
     every meter: Name {

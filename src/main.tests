@@ -995,6 +995,25 @@ test "a feed that's keeping up ends when one supplier retires its meter as anoth
   })
 }
 
+// A broker whose meters had no serials saved this. It has stage 2 on 8 January, when soweto is off
+// from 10:00 to 12:30. The area is exempt until 10:30, and its meter m1 from 12:00.
+const data_without_serials = embed "../test/without_serials/"
+
+test "data from before meters had serials opens, and their feeds end when they're retired" {
+  scenarios.run(main, autostart: false, () => {
+    for (name, bytes) in data_without_serials { scenarios.write_file("data/{name}", bytes) }
+    start_with("olga:{operator_token}", "sipho:{supplier_token}")
+    set_clock("2027-01-07T12:00")
+    sign_in_staff()
+    expect send("anyone", "OUTAGES m1") == "OK 1\n2027-01-08T10:30 2027-01-08T12:00"
+
+    _ = stall_feed("m1")
+    supply("RETIRE m1")
+    supply("METER m1 busy")
+    expect receive_last("stalled").ends_with("BYE retired")
+  })
+}
+
 test "a subscriber that takes nothing for a minute is dropped" {
   with_server(() => {
     load_busy_table()

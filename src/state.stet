@@ -17,7 +17,10 @@ const max_periods = 2_000
 const max_exemptions = 1_000  // for each area and each meter
 
 data Area { rotation: Rotation, exemptions: Spans = Spans.new() }
-data Meter { area: Name, exemptions: Spans = Spans.new() }
+
+// Meters are numbered from 1 as they're added, so that one isn't taken for a retired one of the
+// same name. Those that were saved without a number have 0.
+data Meter { area: Name, exemptions: Spans = Spans.new(), serial: Int = 0 }
 
 // Who an exemption is for.
 pub type Subject = area(Name) | meter(Name)
@@ -26,6 +29,8 @@ pub type State {
   pub readonly stages: Stages = Stages.new(),
   areas: store.Table<Name, Area> = store.Table(),
   meters: store.Table<Name, Meter> = store.Table(),
+  // This has one row. A change to a field that isn't a table would wake every feed.
+  counters: store.Table<Text, Int> = store.Table(),
 }
 
 pub State is store.Tables
@@ -41,6 +46,8 @@ pub State is saved_state.Stored {
   }
 }
 
+const serial_counter = "meters"
+
 pub const database = saved_state.Database<State>.new()
 
 // ## What the data means
@@ -51,6 +58,10 @@ pub spec fn is_recent(minute: Int, now: Minute) -> Bool { minute >= now - 7 * 24
 pub spec fn State.table_of(self, area: Name) -> Rotation? { @areas.row(area)?.rotation }
 
 pub spec fn State.area_of(self, meter: Name) -> Name? { @meters.row(meter)?.area }
+
+pub spec fn State.serial_of(self, meter: Name) -> Int? { @meters.row(meter)?.serial }
+
+pub spec fn State.last_serial(self) -> Int { @counters.row(serial_counter) else 0 }
 
 // Returns none if there's no such area or meter.
 pub spec fn State.exemptions_of(self, subject: Subject) -> Spans? {
@@ -66,7 +77,7 @@ pub spec fn State.is_exempt(self, subject: Subject, minute: Int) -> Bool {
 
 // Whether the two have the same areas and meters, with the same rotations and exemptions.
 pub spec fn State.has_tables_of(self, other: State) -> Bool {
-  identical(@areas, other.areas) and identical(@meters, other.meters)
+  identical(self, State { ..other, stages: @stages })
 }
 
 // Whether the meter is without power at that minute.
@@ -83,6 +94,7 @@ pub spec fn State.is_cut(self, meter: Name, minute: Minute) -> Bool {
 // Returns none if there's no such meter.
 pub fn State.supply(self, name: Name) -> Supply? {
   claim (result is none) == (@area_of(name) is none)
+  claim result?.serial == @serial_of(name)
 
   // The outages come from this meter's own area, table and exemptions.
   claim if result is some(found) {
@@ -94,6 +106,7 @@ pub fn State.supply(self, name: Name) -> Supply? {
   meter = try @meters.get(name)
   area = @areas.get(meter.area) else panic("State.rules keeps every meter's area")
   Supply {
+    serial: meter.serial,
     stages: @stages,
     rotation: area.rotation,
     area_exemptions: area.exemptions,
@@ -121,7 +134,7 @@ pub fn State.place_meter(edit self, name: Name, area: Name) {
   claim succeeds == ((old self).table_of(area) is not none)
 
   // Only this meter's area changes. It keeps its exemptions, and a new meter has none.
-  claim identical(self, State { ..old self, meters: @meters })
+  claim identical(self, State { ..old self, meters: @meters, counters: @counters })
   claim if succeeds {
     @meters.differs_only_at(old @meters, name) and @area_of(name) == area
   }
@@ -132,7 +145,9 @@ pub fn State.place_meter(edit self, name: Name, area: Name) {
 
   if not @areas.has(area) { fail Rejection.area }
   if not @meters.update(name, meter => { meter.area = area }) {
-    @meters.insert(name, Meter { area })
+    serial = (@counters.get(serial_counter) else 0) + 1
+    @counters.put(serial_counter, serial)
+    @meters.insert(name, Meter { area, serial })
   }
 }
 

@@ -16,6 +16,12 @@ pub fn follow(edit connection: Connection, meter: Name, lead: Lead) {
     last saved_state.Database<State>.state returned saved and saved.supply(meter) == source
   }
 
+  // They're never those of a later meter with the same name.
+  claim before Supply.outages(source) {
+    Supply.outages never called
+      or (last Supply.outages(earlier) returned _ and earlier.serial == source.serial)
+  }
+
   claim before Feed.new(given_lead, outages, time) {
     given_lead == lead and last Supply.outages returned outages and last calendar.now returned time
   }
@@ -80,7 +86,11 @@ pub fn follow(edit connection: Connection, meter: Name, lead: Lead) {
     }
 
     connection.flush()  // This may wait, so it comes before the outages are read.
-    supply = database.state().supply(meter) else return connection.send("BYE retired\n")
+    supply = match database.state().supply(meter) {
+      some(latest) if latest.serial == supply.serial => latest
+      else => return connection.send("BYE retired\n")
+    }
+
     now = calendar.now()
     connection.send(protocol.format_news(feed.update(supply.outages(), now), now))
   }

@@ -5,6 +5,7 @@ import ./spans { covers, Spans }
 import ./stages { Stages }
 
 pub data Supply {
+  serial: Int,  // tells the meter from any other that has had its name
   stages: Stages,
   rotation: Rotation,
   area_exemptions: Spans,
