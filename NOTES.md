@@ -1,13 +1,7 @@
 # Notes
 
 ## Open questions
-SPEC.md is a brief, so these are decisions that the owner may want to change.
-- **Who may follow a meter?** Anyone who knows its name. Outage times are public, but a meter's own exemptions, and so a hint of who its customer is, can be read this way too.
-- **Is an exemption for an area or for a meter?** Either. It holds at every stage.
-- **Should a meter that reconnects get only what it missed?** It gets its whole list again, and a reminder again if one is due, since the broker can't know what reached it.
-- **Should a meter acknowledge its reminders?** It doesn't, so one that's handed to the network just before its cut is cancelled still arrives, followed by the removal. On a slow link that may be long after the cancellation.
-- **Should the start of an outage that's under way ever move?** It does, as a `CHANGE`, after a new table or a move, or when it has lasted over a week and older stages or exemptions are forgotten. The new start may be a time when the power was on. Keeping it would need a saved history of outages.
-- **How much memory should a connection be allowed for?** 64 KB, which covers 90 days of an ordinary table. At the quotas a feed takes about 220 KB, so a full broker could run out. Allowing 256 KB would fit a quarter as many meters where memory is the limit.
+None.
 
 ## Rules that must always hold
 1. The newest announcement governs exactly the minutes that it covers, and no others.
@@ -23,16 +17,19 @@ SPEC.md is a brief, so these are decisions that the owner may want to change.
 11. A feed is never told anything about a meter that was added after its own was retired.
 
 ## Other rules
+- Anyone may follow a meter by name, and so can work out its exemptions.
+- An exemption is for an area or a meter, and holds at every stage.
+- A meter that reconnects gets its whole list, and any reminder that's due, even one that it has had.
 - A change of stage takes effect at its own minute, even in the middle of a slot. No time is added for switching.
 - A slot belongs to the day on which it starts, and a short month skips the table's last days.
 - "Newest" means the last to be saved. An announcement that's sent again counts as new, so check `STAGES` before repeating one that may have been saved.
 - `STAGES` lists what's left of each announcement, without joining neighbors at the same stage.
-- An outage that's under way is still a coming one, and keeps its real start. If it's cut short so that it's already over, it's removed. One that simply ends causes no message.
-- A new table, or a meter's move, applies to the past too, so it can change the start of an outage that's under way.
+- An outage that's under way is still a coming one, and is listed from its start. If it's cut short so that it's already over, it's removed. One that simply ends causes no message.
+- The start of an outage that's under way may move, even to a time when the power was on. A new table, or a meter's move, applies to the past too.
 - Exempt minutes that touch count as one exemption, so an `UNEXEMPT` that splits one can go over the quota.
 - Stages over a week old are forgotten at the next announcement, and exemptions only at their quota. Either can move the start of an outage that has lasted over a week, which is sent as a change.
 - An outage is changed if it overlaps just one new outage, which overlaps no other old one. Otherwise, as when it's split or joined, it's removed and others are added.
-- A subscriber that falls behind gets one update for several changes. Reminders wait until all earlier lines have been handed to the network, and are worked out then. One that was already on its way when its cut was cancelled is followed by the removal.
+- A subscriber that falls behind gets one update for several changes. Reminders wait until all earlier lines have been handed to the network, and are worked out then. They aren't acknowledged, so one that was already on its way when its cut was cancelled is followed by the removal.
 - A client that takes none of what it's being sent for a minute is dropped, with no `BYE`, even if its meter has been retired. One that leaves a line unfinished for 30 seconds gets `BYE idle`, even on a feed.
 - A cut that's already within the lead time when it's announced, or when the meter subscribes, gets its reminder at once. One that has begun gets none.
 - A cut gets a new reminder if its start moves, or if it's removed and later restored, but not if only its end moves.
@@ -41,6 +38,7 @@ SPEC.md is a brief, so these are decisions that the owner may want to change.
 - Any supplier may change any area or meter, and any operator may override any other. Each announcement is logged with its operator's name.
 - A meter may have several feeds at once, each with its own lead time.
 - A client that sends several commands at once has to stay for the replies. Once one can't be sent, the rest aren't run.
+- A connection is allowed 64 KB of memory, whatever its feed takes.
 - A broker with room for under 32 connections keeps half of them for staff. The first time that it turns a client away to keep that room, it says so in its log.
 - The message about a short token names its variable and the minimum. It shows no token and no holder's name, since the two may have been swapped.
 - Wrong tokens are slowed only for public addresses, and only if they're under 16 bytes.
