@@ -4,17 +4,19 @@
 None.
 
 ## Rules that must always hold
-1. The newest announcement governs exactly the minutes that it covers, and no others.
+1. Each minute is governed by the newest announcement that covers it and hasn't been withdrawn.
 2. My outages are exactly the minutes when my area's table cuts power at the stage in force, less my exemptions.
 3. My outages never overlap or touch, so one that crosses midnight is a single outage.
 4. I'm told every change to my coming outages, and nothing about an outage that stays as it was.
 5. I get one reminder for each cut, at my lead time, and never one for a cut that has been cancelled.
-6. Only an operator can announce a stage, and only a supplier can change tables, meters and exemptions.
+6. Only an operator can announce, withdraw or preview a stage, and only a supplier can change tables, meters and exemptions.
 7. What the broker has confirmed survives a crash or a power failure.
 8. However many other clients stay connected, there's room for staff to sign in.
 9. The broker never runs with a token under 16 bytes.
 10. Below its quota, an area or meter loses no exempt minute unless a supplier withdraws it or retires the meter.
 11. A feed is never told anything about a meter that was added after its own was retired.
+12. A statement or a withdrawal takes effect whole or not at all. No list, update, reminder or restart ever shows part of one.
+13. A preview or a retry changes nothing.
 
 ## Other rules
 - Anyone may follow a meter by name, and so can work out its exemptions.
@@ -22,12 +24,17 @@ None.
 - A meter that reconnects gets its whole list, and any reminder that's due, even one that it has had.
 - A change of stage takes effect at its own minute, even in the middle of a slot. No time is added for switching.
 - A slot belongs to the day on which it starts, and a short month skips the table's last days.
-- "Newest" means the last to be saved. An announcement that's sent again counts as new, so check `STAGES` before repeating one that may have been saved.
-- `STAGES` lists what's left of each announcement, without joining neighbors at the same stage.
+- "Newest" means the last to be saved. An `ANNOUNCE` that's sent again counts as new, so check `STAGES` before repeating one that may have been saved. So does a statement that's no longer remembered.
+- A retry is compared by its minutes and stages, not by their spelling, so `24:00` matches the next day's `00:00`.
+- Statements have names of their own, which may also be those of meters or areas. A malformed one gets `ERR name`, even from `WITHDRAW`.
+- Refusals, retries, previews and withdrawals don't count toward the 100 announcements that a statement is remembered for.
+- A preview goes by what's saved when it's asked. It reserves nothing, and can't foresee a disk fault.
+- `STAGES` lists what's left of each announced period, without joining neighbors at the same stage.
 - An outage that's under way is still a coming one, and is listed from its start. If it's cut short so that it's already over, it's removed. One that simply ends causes no message.
 - The start of an outage that's under way may move, even to a time when the power was on. A new table, or a meter's move, applies to the past too.
 - Exempt minutes that touch count as one exemption, so an `UNEXEMPT` that splits one can go over the quota.
-- Stages over a week old are forgotten at the next announcement, and exemptions only at their quota. Either can move the start of an outage that has lasted over a week, which is sent as a change.
+- Stages over a week old are forgotten at the next announcement or withdrawal, and exemptions only at their quota. Either can move the start of an outage that has lasted over a week, which is sent as a change.
+- If a fast clock made a statement forget stages too soon, withdrawing it once the clock is right brings them back. What any other request forgot stays forgotten.
 - An outage is changed if it overlaps just one new outage, which overlaps no other old one. Otherwise, as when it's split or joined, it's removed and others are added.
 - A subscriber that falls behind gets one update for several changes. Reminders wait until all earlier lines have been handed to the network, and are worked out then. They aren't acknowledged, so one that was already on its way when its cut was cancelled is followed by the removal.
 - A client that takes none of what it's being sent for a minute is dropped, with no `BYE`, even if its meter has been retired. One that leaves a line unfinished for 30 seconds gets `BYE idle`, even on a feed.
@@ -35,7 +42,7 @@ None.
 - A cut gets a new reminder if its start moves, or if it's removed and later restored, but not if only its end moves.
 - A meter's feeds and exemptions go with it when it moves. An area's exemptions outlast its table, and can't be withdrawn for just one meter.
 - A `TABLE` with no slots leaves the area without cuts. Areas are never removed.
-- Any supplier may change any area or meter, and any operator may override any other. Each announcement is logged with its operator's name.
+- Any supplier may change any area or meter, and any operator may override any other. Each announcement and withdrawal is logged once, with its operator's name.
 - A meter may have several feeds at once, each with its own lead time.
 - A client that sends several commands at once has to stay for the replies. Once one can't be sent, the rest aren't run.
 - A connection is allowed 64 KB of memory, whatever its feed takes.
