@@ -6,11 +6,12 @@ import ./calendar { Minute }
 import ./names { Name }
 import ./rotation { Rotation }
 import ./spans { Span }
-import ./stages { Stage }
+import ./stages { Period, Stage }
 import ./state { database, is_recent, State, Subject }
 
 pub type Command =
   | announce(Span, Stage)
+  | publish(statement: Name, periods: List<Period>)
   | load_table(area: Name, rotation: Rotation)
   | place_meter(meter: Name, area: Name)
   | retire_meter(meter: Name)
@@ -18,15 +19,18 @@ pub type Command =
 
 fn Command.role(self) -> Role {
   match self {
-    :announce(_, _) => :operator
+    :announce(_, _) | :publish(_, _) => :operator
     :load_table(_, _) | :place_meter(_, _) | :retire_meter(_) | :set_exempt(_, _, _) => :supplier
   }
 }
+
+spec fn Command.sets_stages(self) -> Bool { self is :announce(_, _) | :publish(_, _) }
 
 // Whether the command names that minute of a meter in that area.
 spec fn Command.is_about(self, meter: Name, area: Name?, minute: Minute) -> Bool {
   match self {
     :announce(span, _) => span.covers(minute)
+    :publish(_, periods) => any period in periods { period.span.covers(minute) }
     :load_table(name, _) => area == name
     :place_meter(name, _) | :retire_meter(name) => meter == name
     :set_exempt(:area(name), span, _) => area == name and span.covers(minute)
@@ -46,8 +50,7 @@ spec fn Command.withdraws(self, subject: Subject, minute: Minute) -> Bool {
 // Returns once the change is on disk.
 pub fn run(caller: Staff?, command: Command) {
   // Only an operator's announcement, and only a supplier's other commands, reach the store.
-  spec is_allowed =
-    caller is some(staff) and (staff.role is :operator) == (command is :announce(_, _))
+  spec is_allowed = caller is some(staff) and (staff.role is :operator) == command.sets_stages()
   claim if not is_allowed { saved_state.Database.change never called }
 
   // An allowed command does reach it, as it was given, and this returns only if it was saved.
@@ -58,15 +61,26 @@ pub fn run(caller: Staff?, command: Command) {
   name = access.require_role(caller, command.role())
   database.change(rules.no_caller(), (state, tx) => {
     apply(edit state, command, calendar.minute_of(tx.now))
-    if command is :announce(span, stage) {
-      tx.log_after_commit("{name} announced stage {stage} for {span}")
-    }
+    if command.log_line(name) is some(line) { tx.log_after_commit(line) }
   })
+}
+
+fn Command.log_line(self, sender: Str) -> LogLine? {
+  match self {
+    :announce(span, stage) => "{sender} announced stage {stage} for {span}"
+    :publish(statement, periods) => {
+      // The log cuts a long text short, so each period is added by itself.
+      var line: LogLine = "{sender} announced statement {statement}"
+      for period in periods { line.add(", stage {period.stage} for {period.span}") }
+      line
+    }
+    :load_table(_, _) | :place_meter(_, _) | :retire_meter(_) | :set_exempt(_, _, _) => none
+  }
 }
 
 pub fn apply(edit state: State, command: Command, now: Minute) {
   // An operator's command changes only the stages, and a supplier's never does.
-  claim if command is :announce(_, _) {
+  claim if command.sets_stages() {
     state.has_tables_of(old state)
   } else {
     state.stages == old state.stages
@@ -124,6 +138,7 @@ pub fn apply(edit state: State, command: Command, now: Minute) {
 
   match command {
     :announce(span, stage) => state.announce(span, stage, now)
+    :publish(_, periods) => state.publish(periods, now)
     :load_table(area, rotation) => state.load_table(area, rotation)
     :place_meter(meter, area) => state.place_meter(meter, area)
     :retire_meter(meter) => state.retire_meter(meter)

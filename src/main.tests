@@ -143,6 +143,99 @@ test "a confirmed announcement survives a power failure" {
   })
 }
 
+// ## Statements
+
+fn operate(line: Str) { expect send("operator", line) == "OK" }
+
+// Stage 6 until Saturday morning, but stage 3 on Friday from 05:00 to 16:00.
+const friday =
+  "STATEMENT fri 2027-01-08T00:00 2027-01-09T05:00 6 2027-01-08T05:00 2027-01-08T16:00 3"
+
+// At stage 2, meter m1 has one outage, and its feed has had the reminder for that.
+fn follow_soweto() {
+  supply("TABLE soweto 8/06:00-08:30/4 8/14:00-16:30/2 8/22:00-00:30/5 9/00:00-02:30/6")
+  supply("TABLE alex 8/10:00-12:30/3 9/10:00-12:30/1")
+  supply("METER m1 soweto")
+  supply("EXEMPT area alex 2027-01-08T10:00 2027-01-08T11:00")
+  announce("2027-01-08T00:00 2027-01-10T00:00 2")
+  expect send("m1", "SUBSCRIBE m1 2880")
+    == "OK 1\n2027-01-08T14:00 2027-01-08T16:30\nREMIND 2027-01-08T14:00 2027-01-08T16:30"
+}
+
+test "a statement is one change, so a feed gets just the net difference" {
+  with_server(() => {
+    follow_soweto()
+    operate(friday)
+    expect receive("m1") == """
+      UPDATE 2027-01-07T12:00 1
+      ADD 2027-01-08T22:00 2027-01-09T02:30
+      REMIND 2027-01-08T22:00 2027-01-09T02:30
+      """
+
+    // This one cancels both outages, and then restores them.
+    operate(
+      "STATEMENT same 2027-01-08T00:00 2027-01-10T00:00 0 2027-01-08T09:00 2027-01-09T05:00 6"
+    )
+    expect receive("m1") == ""
+  })
+}
+
+test "a statement's periods are announced from left to right, whatever their times" {
+  with_server(() => {
+    periods: List<Text> = [
+      "2027-01-09T00:00 2027-01-10T00:00 2",
+      "2027-01-08T10:00 2027-01-08T11:00 8",
+      "2027-01-08T00:00 2027-01-09T06:00 4",
+      "2027-01-09T12:00 2027-01-09T13:00 0",
+    ]
+    operate("STATEMENT week {periods.join(" ")}")
+    expect send("anyone", "STAGES") == """
+      OK 3
+      2027-01-08T00:00 2027-01-09T06:00 4
+      2027-01-09T06:00 2027-01-09T12:00 2
+      2027-01-09T13:00 2027-01-10T00:00 2
+      """
+  })
+}
+
+test "a statement with any fault is refused whole, and doesn't use up its name" {
+  with_server(() => {
+    good = " 2027-01-08T00:00 2027-01-09T00:00 1"
+    for (words, reply) in [
+      ("", "ERR args"),
+      ("s", "ERR args"),
+      ("s 2027-01-08T00:00", "ERR args"),
+      ("s{good} 2027-01-08T00:00 2027-01-09T00:00", "ERR args"),
+      ("s/1{good}", "ERR name"),
+      ("s{good} 2027-01-07T16:00 2027-01-07T16:00 1", "ERR time"),
+      ("s{good} 2027-01-07T16:00 2027-01-07T18:00 17", "ERR stage"),
+      ("s{good} 2026-12-31T11:59 2027-01-07T18:00 1", "ERR range"),
+      ("s 2027-01-07T16:00 2027-04-07T12:01 1{good}", "ERR range"),
+      ("s{good.repeat(201)}", "ERR full"),
+    ] {
+      expect send("operator", "STATEMENT {words}") == reply
+    }
+
+    for client in ["stranger", "supplier"] {
+      expect send(client, "STATEMENT s{good}") == "ERR denied"
+    }
+
+    expect send("anyone", "STAGES") == "OK 0"
+    operate("STATEMENT s{good.repeat(199)} 2026-12-31T12:00 2027-04-07T12:00 16")
+  })
+}
+
+test "a statement is logged once, with its operator's name and all of its periods" {
+  with_server(() => {
+    since = checkpoint()
+    operate("STATEMENT long{" 2027-01-08T00:00 2027-01-09T00:00 16".repeat(200)}")
+    expect send("operator", "STATEMENT old 2026-01-07T16:00 2027-01-08T05:00 5") == "ERR range"
+    period = `, stage 16 for "2027-01-08T00:00 2027-01-09T00:00"`
+    expect since.log_lines().filter(line => line.contains("olga"))
+      == ["\"olga\" announced statement long{period.repeat(200)}"]
+  })
+}
+
 // ## Tables and meters
 
 test "a meter's outages follow its area's table" {

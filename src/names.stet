@@ -1,4 +1,4 @@
-// The names that suppliers give to areas and meters. They're case-sensitive.
+// The names of areas, meters and statements. They're case-sensitive.
 pub type Name = Text where is_name(it)
 
 fn is_name(text: Str) -> Bool {

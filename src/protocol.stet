@@ -14,6 +14,7 @@ import ./state { Subject }
 
 pub const max_line_size = 512
 pub const max_staff_line_size = 32 << 10  // enough for the largest rotation table
+const max_statement_periods = 200
 
 pub type Request =
   | sign_in(Role, token: Text)
@@ -34,6 +35,7 @@ pub fn parse(line: [u8]) -> Request {
     ["OUTAGES", meter] => :list_outages(parse_name(meter))
     ["ANNOUNCE", start, end, stage] =>
       :change(:announce(parse_span(start, end), parse_stage(stage)))
+    ["STATEMENT", name, ..] => :change(:publish(parse_name(name), parse_periods(words[2..])))
     ["TABLE", area, ..] => :change(:load_table(parse_name(area), parse_rotation(words[2..])))
     ["METER", meter, area] => :change(:place_meter(parse_name(meter), parse_name(area)))
     ["RETIRE", meter] => :change(:retire_meter(parse_name(meter)))
@@ -53,7 +55,7 @@ pub fn is_ping(line: [u8]) -> Bool {
 
 fn is_command(word: Str) -> Bool {
   word is "LOGIN" | "PING" | "SUBSCRIBE" | "STAGES" | "OUTAGES" | "ANNOUNCE" | "TABLE" | "METER"
-    | "RETIRE" | "EXEMPT" | "UNEXEMPT"
+    | "RETIRE" | "EXEMPT" | "UNEXEMPT" | "STATEMENT"
 }
 
 fn parse_name(word: Str) -> Name { Name.of(word) else fail Rejection.name }
@@ -75,6 +77,13 @@ fn parse_span(start_word: Str, end_word: Str) -> Span {
 
 fn parse_stage(word: Str) -> Stage {
   Stage.of(word.parse_digits(10) else fail Rejection.stage) else fail Rejection.stage
+}
+
+// Reads START END STAGE, once or more.
+fn parse_periods(words: [Str]) -> List<Period> {
+  if words.is_empty() or words.size % 3 != 0 { fail Rejection.args }
+  if words.size / 3 > max_statement_periods { fail Rejection.full }
+  words.chunks(3).map(it => Period { span: parse_span(it[0], it[1]), stage: parse_stage(it[2]) })
 }
 
 fn parse_lead(word: Str) -> Lead {

@@ -17,6 +17,13 @@ test "a malformed slot is refused" {
 }
 
 test "no line makes the parser panic" (rest: List<u8>) {
-  start = each("", "LOGIN ", "TABLE a ", "TABLE a 1/", "ANNOUNCE 2027-01-07T10:00 2027-01-07T")
+  start = each(
+    "",
+    "LOGIN ",
+    "TABLE a ",
+    "TABLE a 1/",
+    "ANNOUNCE 2027-01-07T10:00 2027-01-07T",
+    "STATEMENT a 2027-01-07T10:00 2027-01-07T11:00 1 ",
+  )
   _ = parse(concat([start, rest])) catch _ { return }
 }

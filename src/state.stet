@@ -7,7 +7,7 @@ import ./names { Name }
 import ./rejection { Rejection }
 import ./rotation { Rotation }
 import ./spans { covers, Span, Spans }
-import ./stages { ActiveStage, reaches, Stage, Stages }
+import ./stages { ActiveStage, Period, reaches, Stage, Stages }
 import ./supply { Supply }
 
 // These quotas bound the work of finding one meter's outages.
@@ -54,6 +54,10 @@ pub const database = saved_state.Database<State>.new()
 
 // Claims have README.md's numbers in them, and not the constants that they're meant to check.
 pub spec fn is_recent(minute: Int, now: Minute) -> Bool { minute >= now - 7 * 24 * 60 }
+
+spec fn is_timely(span: Span, now: Minute) -> Bool {
+  is_recent(span.start, now) and span.end <= now + 90 * 24 * 60
+}
 
 pub spec fn State.table_of(self, area: Name) -> Rotation? { @areas.row(area)?.rotation }
 
@@ -245,14 +249,22 @@ pub fn State.announce(edit self, span: Span, stage: Stage, now: Minute) {
 
   // It's refused only if it's out of range, or would leave too many periods. It can't while there's
   // room for two more, which is what splitting one in the middle takes.
-  spec is_in_range = is_recent(span.start, now) and span.end <= now + 90 * 24 * 60
-  claim succeeds == (is_in_range and @stages.periods.size <= 2_000)
-  claim if is_in_range and (old @stages).periods.size + 2 <= 2_000 { succeeds }
+  claim succeeds == (is_timely(span, now) and @stages.periods.size <= 2_000)
+  claim if is_timely(span, now) and (old @stages).periods.size + 2 <= 2_000 { succeeds }
 
-  if span.start < now - history_kept or span.end > now + max_notice { fail Rejection.range }
+  @publish([Period { span, stage }], now)
+}
+
+// Announces the periods from left to right. Only what's left after the last has to fit the quota.
+pub fn State.publish(edit self, periods: [Period], now: Minute) {
+  if not periods.all(period => is_in_range(period.span, now)) { fail Rejection.range }
   if distant_past(now) is some(past) { @stages.announce(past, 0) }
-  @stages.announce(span, stage)
+  for period in periods { @stages.announce(period.span, period.stage) }
   if @stages.periods.size > max_periods { fail Rejection.full }
+}
+
+fn is_in_range(span: Span, now: Minute) -> Bool {
+  now - history_kept <= span.start and span.end <= now + max_notice
 }
 
 // The minutes that can be forgotten. More recent ones say when an outage that's under way began.

@@ -58,6 +58,16 @@ test "at the quota of periods a new one is refused, and a wide cancellation stil
   expect state.outages() == [span(0, 1)]
 }
 
+test "a statement may go over the quota of periods on its way, but not at its end" {
+  var state = always_off()
+  for at in 0..2_000 { state.announce(span(at, at + 1), 1, today) }
+  extra = Period { span: span(3_000, 3_001), stage: 1 }
+  var draft = copy state
+  expect draft.publish([extra], today) fails :full
+  state.publish([extra, Period { span: span(0, 1), stage: 0 }], today)
+  expect state.outages() == [span(1, 2_000), span(3_000, 3_001)]
+}
+
 test "at the quota of exemptions a new one is refused, until old ones are forgotten" {
   subject = each(Subject.area("area"), Subject.meter("m"))
   var state = always_off()
