@@ -60,8 +60,8 @@ pub fn run(caller: Staff?, command: Command) {
 
   name = access.require_role(caller, command.role())
   database.change(rules.no_caller(), (state, tx) => {
-    apply(edit state, command, calendar.minute_of(tx.now))
-    if command.log_line(name) is some(line) { tx.log_after_commit(line) }
+    is_new = apply(edit state, command, calendar.minute_of(tx.now))
+    if is_new and command.log_line(name) is some(line) { tx.log_after_commit(line) }
   })
 }
 
@@ -78,7 +78,8 @@ fn Command.log_line(self, sender: Str) -> LogLine? {
   }
 }
 
-pub fn apply(edit state: State, command: Command, now: Minute) {
+// Returns false for a retry, which changes nothing.
+pub fn apply(edit state: State, command: Command, now: Minute) -> Bool {
   // An operator's command changes only the stages, and a supplier's never does.
   claim if command.sets_stages() {
     state.has_tables_of(old state)
@@ -138,10 +139,12 @@ pub fn apply(edit state: State, command: Command, now: Minute) {
 
   match command {
     :announce(span, stage) => state.announce(span, stage, now)
-    :publish(_, periods) => state.publish(periods, now)
+    :publish(statement, periods) => return state.publish(statement, periods, now)
     :load_table(area, rotation) => state.load_table(area, rotation)
     :place_meter(meter, area) => state.place_meter(meter, area)
     :retire_meter(meter) => state.retire_meter(meter)
     :set_exempt(subject, span, is_exempt) => state.set_exempt(subject, span, is_exempt, now)
   }
+
+  true
 }

@@ -236,6 +236,97 @@ test "a statement is logged once, with its operator's name and all of its period
   })
 }
 
+// ## Retries
+
+test "a retry changes nothing, whoever sends it and whatever has happened since" {
+  with_server(() => {
+    follow_soweto()
+    operate(friday)
+    announce("2027-01-09T00:00 2027-01-09T05:00 0")
+    stages = send("anyone", "STAGES")
+    restart_after_power_loss()
+    expect send("second operator", "LOGIN operator {second_operator_token}") == "OK"
+
+    // By February it's out of range, and a new statement would forget these stages.
+    since = checkpoint()
+    for now in ["2027-01-07T12:01", "2027-02-01T00:00"] {
+      set_clock(now)
+      expect send("second operator", friday) == "OK"
+      operate(friday.replace("2027-01-08T00:00", "2027-01-07T24:00"))
+    }
+
+    set_clock("2027-01-07T12:02")
+    expect send("later", "STAGES") == stages
+    expect send("later", "STATEMENTS") == "OK 1\nfri 2027-01-07T12:00 standing"
+    expect not since.log_lines().any(line => line.contains("announced"))
+    expect send("supplier", friday) == "ERR denied"
+  })
+}
+
+test "a remembered name is taken, unless the periods and their order are the same" {
+  with_server(() => {
+    first = "2027-01-08T00:00 2027-01-09T00:00"
+    second = "2027-01-10T00:00 2027-01-11T00:00"
+    operate("STATEMENT s {first} 1 {second} 2")
+    for periods in [
+      "{first} 1",
+      "{first} 1 {second} 3",
+      "{second} 2 {first} 1",
+      "{first} 1 {second} 2 {second} 2",
+    ] {
+      expect send("operator", "STATEMENT s {periods}") == "ERR taken"
+    }
+
+    expect send("anyone", "STAGES") == "OK 2\n{first} 1\n{second} 2"
+    operate("STATEMENT S {first} 3")
+  })
+}
+
+fn announce_many(count: Int) {
+  lines = "ANNOUNCE 2027-02-01T00:00 2027-02-02T00:00 1\n".repeat(count)
+  replies = write_bytes_until("operator", lines, 1m, reply => reply.bytes().size >= 3 * count)
+  expect replies.bytes() == "OK\n".repeat(count)
+}
+
+test "a statement is remembered until 100 more announcements have been accepted" {
+  with_server(() => {
+    period = "2027-01-09T00:00 2027-01-09T05:00"
+    operate("STATEMENT sat {period} 6")
+    set_clock("2027-01-07T12:01")
+    operate("STATEMENT next 2027-02-01T00:00 2027-02-02T00:00 2")
+    announce_many(98)
+
+    // None of these counts.
+    operate("STATEMENT sat {period} 6")
+    expect send("operator", "STATEMENT sat {period} 5") == "ERR taken"
+    expect send("operator", "ANNOUNCE 2026-01-07T16:00 2027-01-08T05:00 5") == "ERR range"
+    supply("TABLE soweto")
+    restart_after_power_loss()
+
+    next = "next 2027-01-07T12:01 standing"
+    expect send("anyone", "STATEMENTS") == "OK 2\nsat 2027-01-07T12:00 standing\n{next}"
+    announce_many(1)
+    expect send("anyone", "STATEMENTS") == "OK 1\n{next}"
+    announce_many(1)
+    expect send("anyone", "STATEMENTS") == "OK 0"
+    expect send("anyone", "STAGES") == "OK 2\n{period} 6\n2027-02-01T00:00 2027-02-02T00:00 1"
+    operate("STATEMENT sat {period} 5")
+  })
+}
+
+test "a retry isn't confirmed while the statement is still on its way to the disk" {
+  with_server(() => {
+    expect send("second operator", "LOGIN operator {second_operator_token}") == "OK"
+    set_disk_fault(:slow(5s))
+    for client in ["operator", "second operator"] { expect send(client, friday) == "" }
+    expect send("anyone", "STATEMENTS") == "OK 0"
+
+    wait(10s)
+    for client in ["operator", "second operator"] { expect receive(client) == "OK" }
+    expect send("anyone", "STATEMENTS") == "OK 1\nfri 2027-01-07T12:00 standing"
+  })
+}
+
 // ## Tables and meters
 
 test "a meter's outages follow its area's table" {
@@ -1276,7 +1367,7 @@ test "a command with the wrong number of words is refused, and the connection st
   with_server(() => {
     for line in [
       "LOGIN", "PING x", "SUBSCRIBE m1", "STAGES x", "OUTAGES", "ANNOUNCE", "TABLE", "METER m1",
-      "RETIRE", "EXEMPT", "UNEXEMPT",
+      "RETIRE", "EXEMPT", "UNEXEMPT", "STATEMENT", "STATEMENTS x",
     ] {
       expect send("supplier", line) == "ERR args"
     }

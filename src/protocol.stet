@@ -5,6 +5,7 @@ import ./calendar { Minute, minutes_per_day }
 import ./changes { Changes }
 import ./commands { Command }
 import ./feed { Lead, News }
+import ./history { Entry }
 import ./names { Name }
 import ./rejection { Rejection }
 import ./rotation { Rotation, Slot, SlotLength, SlotStart }
@@ -21,6 +22,7 @@ pub type Request =
   | ping
   | subscribe(meter: Name, lead: Lead)
   | list_stages
+  | list_statements
   | list_outages(meter: Name)
   | change(Command)
 
@@ -32,6 +34,7 @@ pub fn parse(line: [u8]) -> Request {
     ["PING"] => :ping
     ["SUBSCRIBE", meter, lead] => :subscribe(parse_name(meter), parse_lead(lead))
     ["STAGES"] => :list_stages
+    ["STATEMENTS"] => :list_statements
     ["OUTAGES", meter] => :list_outages(parse_name(meter))
     ["ANNOUNCE", start, end, stage] =>
       :change(:announce(parse_span(start, end), parse_stage(stage)))
@@ -55,7 +58,7 @@ pub fn is_ping(line: [u8]) -> Bool {
 
 fn is_command(word: Str) -> Bool {
   word is "LOGIN" | "PING" | "SUBSCRIBE" | "STAGES" | "OUTAGES" | "ANNOUNCE" | "TABLE" | "METER"
-    | "RETIRE" | "EXEMPT" | "UNEXEMPT" | "STATEMENT"
+    | "RETIRE" | "EXEMPT" | "UNEXEMPT" | "STATEMENT" | "STATEMENTS"
 }
 
 fn parse_name(word: Str) -> Name { Name.of(word) else fail Rejection.name }
@@ -117,6 +120,15 @@ pub fn format_periods(periods: [Period]) -> Text {
   var text = "OK {periods.size}\n"
   for period in periods { text.add("{period.span} {period.stage}\n") }
   text
+}
+
+pub fn format_statements(entries: [Entry]) -> Text {
+  lines = entries.filter_map(entry => match entry.kind {
+    :standing(name) => some("{name} {calendar.format(entry.time)} standing\n")
+    :plain => none
+  })
+
+  "OK {lines.size}\n{lines.join("")}"
 }
 
 pub fn format_outages(outages: Spans) -> Text {

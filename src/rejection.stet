@@ -12,6 +12,7 @@ pub type Rejection =
   | slot     // A slot of a rotation table is malformed.
   | area     // No table has been loaded for that area.
   | meter    // There's no such meter.
+  | taken    // A remembered statement has that name, and this isn't a retry of it.
   | range    // An announcement starts too long ago or ends too far ahead.
   | full     // It would go over a quota.
   | down     // The change couldn't be saved, and had no effect.

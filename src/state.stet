@@ -3,6 +3,7 @@
 import server/saved_state
 import server/store
 import ./calendar { Minute, minutes_per_day }
+import ./history { Entry, History }
 import ./names { Name }
 import ./rejection { Rejection }
 import ./rotation { Rotation }
@@ -31,6 +32,8 @@ pub type State {
   meters: store.Table<Name, Meter> = store.Table(),
   // This has one row. A change to a field that isn't a table would wake every feed.
   counters: store.Table<Text, Int> = store.Table(),
+  // This has one row while any statement is remembered. As a field, every change would copy it.
+  histories: store.Table<Text, History> = store.Table(),
 }
 
 pub State is store.Tables
@@ -47,6 +50,7 @@ pub State is saved_state.Stored {
 }
 
 const serial_counter = "meters"
+const history_key = "stages"
 
 pub const database = saved_state.Database<State>.new()
 
@@ -81,7 +85,7 @@ pub spec fn State.is_exempt(self, subject: Subject, minute: Int) -> Bool {
 
 // Whether the two have the same areas and meters, with the same rotations and exemptions.
 pub spec fn State.has_tables_of(self, other: State) -> Bool {
-  identical(self, State { ..other, stages: @stages })
+  identical(self, State { ..other, stages: @stages, histories: @histories })
 }
 
 // Whether the meter is without power at that minute.
@@ -233,6 +237,8 @@ fn edit_exemptions(edit exemptions: Spans, span: Span, is_exempt: Bool, now: Min
 
 // ## Stages
 
+pub fn State.history(self) -> History { @histories.get(history_key) else History.new() }
+
 pub fn State.announce(edit self, span: Span, stage: Stage, now: Minute) {
   // Just the named minutes change, apart from those over a week old, which are forgotten.
   claim if succeeds {
@@ -252,15 +258,34 @@ pub fn State.announce(edit self, span: Span, stage: Stage, now: Minute) {
   claim succeeds == (is_timely(span, now) and @stages.periods.size <= 2_000)
   claim if is_timely(span, now) and (old @stages).periods.size + 2 <= 2_000 { succeeds }
 
-  @publish([Period { span, stage }], now)
+  @accept(@history(), Entry { kind: :plain, time: now, periods: [Period { span, stage }] })
+}
+
+// Returns false for a retry, which changes nothing.
+pub fn State.publish(edit self, name: Name, periods: [Period], now: Minute) -> Bool {
+  history = @history()
+  if history.statement(name) is some(earlier) {
+    if earlier.periods != periods { fail Rejection.taken }
+    return false
+  }
+
+  @accept(history, Entry { kind: :standing(name), time: now, periods })
+  true
 }
 
 // Announces the periods from left to right. Only what's left after the last has to fit the quota.
-pub fn State.publish(edit self, periods: [Period], now: Minute) {
-  if not periods.all(period => is_in_range(period.span, now)) { fail Rejection.range }
-  if distant_past(now) is some(past) { @stages.announce(past, 0) }
-  for period in periods { @stages.announce(period.span, period.stage) }
+fn State.accept(edit self, take history: History, entry: Entry) {
+  if not entry.periods.all(period => is_in_range(period.span, entry.time)) { fail Rejection.range }
+  if distant_past(entry.time) is some(past) { @stages.announce(past, 0) }
+  for period in entry.periods { @stages.announce(period.span, period.stage) }
   if @stages.periods.size > max_periods { fail Rejection.full }
+
+  history.add(entry)
+  if history.has_statements() {
+    @histories.put(history_key, history)
+  } else {
+    @histories.remove(history_key)
+  }
 }
 
 fn is_in_range(span: Span, now: Minute) -> Bool {

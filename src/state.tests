@@ -63,8 +63,8 @@ test "a statement may go over the quota of periods on its way, but not at its en
   for at in 0..2_000 { state.announce(span(at, at + 1), 1, today) }
   extra = Period { span: span(3_000, 3_001), stage: 1 }
   var draft = copy state
-  expect draft.publish([extra], today) fails :full
-  state.publish([extra, Period { span: span(0, 1), stage: 0 }], today)
+  expect draft.publish("s", [extra], today) fails :full
+  expect state.publish("s", [extra, Period { span: span(0, 1), stage: 0 }], today)
   expect state.outages() == [span(1, 2_000), span(3_000, 3_001)]
 }
 

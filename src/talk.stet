@@ -96,6 +96,8 @@ pub fn handle_connection(edit connection: listener.Connection, tokens: access.To
       :ping => connection.send("PONG\n")
       :subscribe(meter, lead) => return subscriber.follow(edit connection, meter, lead)
       :list_stages => connection.send(list_stages())
+      :list_statements =>
+        connection.send(protocol.format_statements(database.state().history().entries))
       :list_outages(meter) => connection.send(list_outages(meter))
       :change(command) => {
         connection.flush()
