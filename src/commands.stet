@@ -3,15 +3,17 @@ import server/rules
 import server/saved_state
 import ./access { Role, Staff }
 import ./calendar { Minute }
+import ./history { is_recent }
 import ./names { Name }
 import ./rotation { Rotation }
 import ./spans { Span }
 import ./stages { Period, Stage }
-import ./state { database, is_recent, State, Subject }
+import ./state { database, State, Subject }
 
 pub type Command =
   | announce(Span, Stage)
   | publish(statement: Name, periods: List<Period>)
+  | withdraw(statement: Name)
   | load_table(area: Name, rotation: Rotation)
   | place_meter(meter: Name, area: Name)
   | retire_meter(meter: Name)
@@ -19,18 +21,21 @@ pub type Command =
 
 fn Command.role(self) -> Role {
   match self {
-    :announce(_, _) | :publish(_, _) => :operator
+    :announce(_, _) | :publish(_, _) | :withdraw(_) => :operator
     :load_table(_, _) | :place_meter(_, _) | :retire_meter(_) | :set_exempt(_, _, _) => :supplier
   }
 }
 
-spec fn Command.sets_stages(self) -> Bool { self is :announce(_, _) | :publish(_, _) }
+spec fn Command.sets_stages(self) -> Bool {
+  self is :announce(_, _) | :publish(_, _) | :withdraw(_)
+}
 
 // Whether the command names that minute of a meter in that area.
 spec fn Command.is_about(self, meter: Name, area: Name?, minute: Minute) -> Bool {
   match self {
     :announce(span, _) => span.covers(minute)
     :publish(_, periods) => any period in periods { period.span.covers(minute) }
+    :withdraw(_) => true
     :load_table(name, _) => area == name
     :place_meter(name, _) | :retire_meter(name) => meter == name
     :set_exempt(:area(name), span, _) => area == name and span.covers(minute)
@@ -74,6 +79,7 @@ fn Command.log_line(self, sender: Str) -> LogLine? {
       for period in periods { line.add(", stage {period.stage} for {period.span}") }
       line
     }
+    :withdraw(statement) => "{sender} withdrew statement {statement}"
     :load_table(_, _) | :place_meter(_, _) | :retire_meter(_) | :set_exempt(_, _, _) => none
   }
 }
@@ -140,6 +146,7 @@ pub fn apply(edit state: State, command: Command, now: Minute) -> Bool {
   match command {
     :announce(span, stage) => state.announce(span, stage, now)
     :publish(statement, periods) => return state.publish(statement, periods, now)
+    :withdraw(statement) => return state.withdraw(statement, now)
     :load_table(area, rotation) => state.load_table(area, rotation)
     :place_meter(meter, area) => state.place_meter(meter, area)
     :retire_meter(meter) => state.retire_meter(meter)

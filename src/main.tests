@@ -327,6 +327,67 @@ test "a retry isn't confirmed while the statement is still on its way to the dis
   })
 }
 
+// ## Withdrawals
+
+test "a withdrawal brings back what was overridden, and later announcements still govern" {
+  with_server(() => {
+    follow_soweto()
+    operate(friday)
+    announce("2027-01-09T00:00 2027-01-09T05:00 0")
+    operate("STATEMENT gap 2027-01-11T00:00 2027-01-12T00:00 4 2027-01-09T12:00 2027-01-09T13:00 0")
+    _ = receive("m1")
+
+    expect send("second operator", "LOGIN operator {second_operator_token}") == "OK"
+    expect send("second operator", "WITHDRAW fri") == "OK"
+    expect receive("m1") == "UPDATE 2027-01-07T12:00 1\nREMOVE 2027-01-08T22:00 2027-01-09T00:00"
+
+    restart_after_power_loss()
+    operate("WITHDRAW gap")
+    expect send("anyone", "STAGES")
+      == "OK 2\n2027-01-08T00:00 2027-01-09T00:00 2\n2027-01-09T05:00 2027-01-10T00:00 2"
+  })
+}
+
+test "a statement is withdrawn just once, by an operator, and keeps its name" {
+  with_server(() => {
+    operate(friday)
+    since = checkpoint()
+    for client in ["stranger", "supplier"] { expect send(client, "WITHDRAW fri") == "ERR denied" }
+    expect send("operator", "WITHDRAW sat") == "ERR statement"
+    expect send("operator", "WITHDRAW f/ri") == "ERR name"
+    expect send("anyone", "STATEMENTS") == "OK 1\nfri 2027-01-07T12:00 standing"
+
+    set_clock("2027-01-07T12:01")
+    for _ in 0..2 { operate("WITHDRAW fri") }
+    expect send("operator", friday) == "ERR taken"
+    expect send("anyone", "STAGES") == "OK 0"
+    expect send("anyone", "STATEMENTS") == "OK 1\nfri 2027-01-07T12:00 withdrawn"
+    expect since.log_lines().filter(line => line.contains("withdrew"))
+      == [`"olga" withdrew statement fri`]
+  })
+}
+
+test "a statement that's no longer remembered stays in force, or withdrawn, for good" {
+  with_server(() => {
+    operate("STATEMENT kept 2027-01-09T00:00 2027-01-10T00:00 6")
+    operate("STATEMENT slip 2027-01-09T00:00 2027-01-11T00:00 8")
+    operate("STATEMENT last 2027-01-08T00:00 2027-01-12T00:00 1")
+    operate("WITHDRAW slip")
+
+    // A withdrawn statement counts toward the 100, and its withdrawal doesn't.
+    announce_many(97)
+    expect send("anyone", "STATEMENTS").starts_with("OK 3")
+    announce_many(2)
+    for name in ["kept", "slip"] {
+      expect send("operator", "WITHDRAW {name}") == "ERR statement"
+    }
+
+    operate("WITHDRAW last")
+    expect send("anyone", "STAGES")
+      == "OK 2\n2027-01-09T00:00 2027-01-10T00:00 6\n2027-02-01T00:00 2027-02-02T00:00 1"
+  })
+}
+
 // ## Tables and meters
 
 test "a meter's outages follow its area's table" {
@@ -1198,6 +1259,19 @@ test "data from before meters had serials opens, and their feeds end when they'r
   })
 }
 
+test "stages from before there were statements come back when one is withdrawn" {
+  scenarios.run(main, autostart: false, () => {
+    for (name, bytes) in data_without_serials { scenarios.write_file("data/{name}", bytes) }
+    start_with("olga:{operator_token}", "sipho:{supplier_token}")
+    set_clock("2027-01-07T12:00")
+    sign_in_staff()
+    expect send("anyone", "STATEMENTS") == "OK 0"
+    operate(friday)
+    operate("WITHDRAW fri")
+    expect send("anyone", "STAGES") == "OK 1\n2027-01-08T00:00 2027-01-09T00:00 2"
+  })
+}
+
 test "a subscriber that takes nothing for a minute is dropped" {
   with_server(() => {
     load_busy_table()
@@ -1367,7 +1441,7 @@ test "a command with the wrong number of words is refused, and the connection st
   with_server(() => {
     for line in [
       "LOGIN", "PING x", "SUBSCRIBE m1", "STAGES x", "OUTAGES", "ANNOUNCE", "TABLE", "METER m1",
-      "RETIRE", "EXEMPT", "UNEXEMPT", "STATEMENT", "STATEMENTS x",
+      "RETIRE", "EXEMPT", "UNEXEMPT", "STATEMENT", "STATEMENTS x", "WITHDRAW", "WITHDRAW a b",
     ] {
       expect send("supplier", line) == "ERR args"
     }

@@ -39,6 +39,7 @@ pub fn parse(line: [u8]) -> Request {
     ["ANNOUNCE", start, end, stage] =>
       :change(:announce(parse_span(start, end), parse_stage(stage)))
     ["STATEMENT", name, ..] => :change(:publish(parse_name(name), parse_periods(words[2..])))
+    ["WITHDRAW", name] => :change(:withdraw(parse_name(name)))
     ["TABLE", area, ..] => :change(:load_table(parse_name(area), parse_rotation(words[2..])))
     ["METER", meter, area] => :change(:place_meter(parse_name(meter), parse_name(area)))
     ["RETIRE", meter] => :change(:retire_meter(parse_name(meter)))
@@ -58,7 +59,7 @@ pub fn is_ping(line: [u8]) -> Bool {
 
 fn is_command(word: Str) -> Bool {
   word is "LOGIN" | "PING" | "SUBSCRIBE" | "STAGES" | "OUTAGES" | "ANNOUNCE" | "TABLE" | "METER"
-    | "RETIRE" | "EXEMPT" | "UNEXEMPT" | "STATEMENT" | "STATEMENTS"
+    | "RETIRE" | "EXEMPT" | "UNEXEMPT" | "STATEMENT" | "STATEMENTS" | "WITHDRAW"
 }
 
 fn parse_name(word: Str) -> Name { Name.of(word) else fail Rejection.name }
@@ -125,7 +126,8 @@ pub fn format_periods(periods: [Period]) -> Text {
 pub fn format_statements(entries: [Entry]) -> Text {
   lines = entries.filter_map(entry => match entry.kind {
     :standing(name) => some("{name} {calendar.format(entry.time)} standing\n")
-    :plain => none
+    :withdrawn(name) => some("{name} {calendar.format(entry.time)} withdrawn\n")
+    :plain | :withdrawal => none
   })
 
   "OK {lines.size}\n{lines.join("")}"

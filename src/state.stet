@@ -3,7 +3,7 @@
 import server/saved_state
 import server/store
 import ./calendar { Minute, minutes_per_day }
-import ./history { Entry, History }
+import ./history { distant_past, Entry, History, is_recent, past_kept }
 import ./names { Name }
 import ./rejection { Rejection }
 import ./rotation { Rotation }
@@ -12,7 +12,6 @@ import ./stages { ActiveStage, Period, reaches, Stage, Stages }
 import ./supply { Supply }
 
 // These quotas bound the work of finding one meter's outages.
-const history_kept = 7 * minutes_per_day
 const max_notice = 90 * minutes_per_day
 const max_periods = 2_000
 const max_exemptions = 1_000  // for each area and each meter
@@ -55,9 +54,6 @@ const history_key = "stages"
 pub const database = saved_state.Database<State>.new()
 
 // ## What the data means
-
-// Claims have README.md's numbers in them, and not the constants that they're meant to check.
-pub spec fn is_recent(minute: Int, now: Minute) -> Bool { minute >= now - 7 * 24 * 60 }
 
 spec fn is_timely(span: Span, now: Minute) -> Bool {
   is_recent(span.start, now) and span.end <= now + 90 * 24 * 60
@@ -237,7 +233,7 @@ fn edit_exemptions(edit exemptions: Spans, span: Span, is_exempt: Bool, now: Min
 
 // ## Stages
 
-pub fn State.history(self) -> History { @histories.get(history_key) else History.new() }
+pub fn State.history(self) -> History { @histories.get(history_key) else History.new(@stages) }
 
 pub fn State.announce(edit self, span: Span, stage: Stage, now: Minute) {
   // Just the named minutes change, apart from those over a week old, which are forgotten.
@@ -265,7 +261,7 @@ pub fn State.announce(edit self, span: Span, stage: Stage, now: Minute) {
 pub fn State.publish(edit self, name: Name, periods: [Period], now: Minute) -> Bool {
   history = @history()
   if history.statement(name) is some(earlier) {
-    if earlier.periods != periods { fail Rejection.taken }
+    if earlier.kind is :withdrawn(_) or earlier.periods != periods { fail Rejection.taken }
     return false
   }
 
@@ -273,11 +269,19 @@ pub fn State.publish(edit self, name: Name, periods: [Period], now: Minute) -> B
   true
 }
 
-// Announces the periods from left to right. Only what's left after the last has to fit the quota.
+// Returns false if the statement has been withdrawn already, and then changes nothing.
+pub fn State.withdraw(edit self, name: Name, now: Minute) -> Bool {
+  var history = @history()
+  if not history.withdraw(name) { return false }
+  @stages = history.replay()
+  @accept(history, Entry { kind: :withdrawal, time: now, periods: [] })
+  true
+}
+
+// Applies the entry, and adds it to the history. Only what's left at the end has to fit the quota.
 fn State.accept(edit self, take history: History, entry: Entry) {
   if not entry.periods.all(period => is_in_range(period.span, entry.time)) { fail Rejection.range }
-  if distant_past(entry.time) is some(past) { @stages.announce(past, 0) }
-  for period in entry.periods { @stages.announce(period.span, period.stage) }
+  entry.apply_to(edit @stages)
   if @stages.periods.size > max_periods { fail Rejection.full }
 
   history.add(entry)
@@ -289,10 +293,5 @@ fn State.accept(edit self, take history: History, entry: Entry) {
 }
 
 fn is_in_range(span: Span, now: Minute) -> Bool {
-  now - history_kept <= span.start and span.end <= now + max_notice
-}
-
-// The minutes that can be forgotten. More recent ones say when an outage that's under way began.
-fn distant_past(now: Minute) -> Span? {
-  if now > history_kept { Span { start: 0, end: now - history_kept } } else { none }
+  now - past_kept <= span.start and span.end <= now + max_notice
 }

@@ -68,6 +68,40 @@ test "a statement may go over the quota of periods on its way, but not at its en
   expect state.outages() == [span(1, 2_000), span(3_000, 3_001)]
 }
 
+test "a statement and a withdrawal forget week-old stages, and their retries don't" {
+  var state = always_off()
+  state.announce(span(0, 30 * minutes_per_day), 1, today)
+  later = [Period { span: span(40 * minutes_per_day, 41 * minutes_per_day), stage: 0 }]
+  expect state.publish("s", later, today + week + 1)
+  expect not state.publish("s", later, today + week + 2)
+  expect state.outages() == [span(1, 30 * minutes_per_day)]
+
+  expect state.withdraw("s", today + week + 3)
+  expect not state.withdraw("s", today + week + 4)
+  expect state.outages() == [span(3, 30 * minutes_per_day)]
+}
+
+test "what a fast clock forgot comes back just when the statement that forgot it is withdrawn" {
+  var state = always_off()
+  state.announce(span(0, 60), 1, today)
+  for name in ["a", "b", "c"] {
+    expect state.publish(name, [Period { span: span(100, 101), stage: 0 }], today)
+  }
+
+  fast = today + 2 * week
+  expect state.publish("fast", [Period { span: span(2 * week, 3 * week), stage: 0 }], fast)
+  expect state.withdraw("a", today) and state.outages() == []
+  expect state.withdraw("fast", today) and state.outages() == [span(0, 60)]
+
+  if each(false, true) {
+    expect state.withdraw("b", fast)
+  } else {
+    state.announce(span(2 * week, 3 * week), 0, fast)
+  }
+
+  expect state.withdraw("c", today) and state.outages() == []
+}
+
 test "at the quota of exemptions a new one is refused, until old ones are forgotten" {
   subject = each(Subject.area("area"), Subject.meter("m"))
   var state = always_off()
