@@ -1,10 +1,12 @@
 // The requests that change saved data. `run` is the only way to make a change.
 import server/rules
 import server/saved_state
+import server/store
 import ./access { Role, Staff }
 import ./calendar { Minute }
 import ./history { is_recent }
 import ./names { Name }
+import ./preview { Impact }
 import ./rotation { Rotation }
 import ./spans { Span }
 import ./stages { Period, Stage }
@@ -68,6 +70,23 @@ pub fn run(caller: Staff?, command: Command) {
     is_new = apply(edit state, command, calendar.minute_of(tx.now))
     if is_new and command.log_line(name) is some(line) { tx.log_after_commit(line) }
   })
+}
+
+// Tries the command on a copy of the saved data, so it fails just as the command would.
+pub fn preview(caller: Staff?, command: Command) -> List<Impact> {
+  _ = access.require_role(caller, command.role())
+  now = calendar.now()
+
+  // There may be many areas, and this lets other connections be served meanwhile.
+  store.read_state(database.state(), state => impacts(state, command, now))
+}
+
+fn impacts(state: State, command: Command, now: Minute) -> List<Impact> {
+  var draft = copy state
+
+  // allow(lost-edit): a preview isn't saved.
+  _ = apply(edit draft, command, now)
+  state.impacts_of(draft.stages, now)
 }
 
 fn Command.log_line(self, sender: Str) -> LogLine? {

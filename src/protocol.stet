@@ -7,6 +7,7 @@ import ./commands { Command }
 import ./feed { Lead, News }
 import ./history { Entry }
 import ./names { Name }
+import ./preview { Impact }
 import ./rejection { Rejection }
 import ./rotation { Rotation, Slot, SlotLength, SlotStart }
 import ./spans { Span, Spans }
@@ -25,6 +26,7 @@ pub type Request =
   | list_statements
   | list_outages(meter: Name)
   | change(Command)
+  | preview(Command)
 
 pub fn parse(line: [u8]) -> Request {
   text = line.utf8() else fail Rejection.unknown
@@ -36,10 +38,8 @@ pub fn parse(line: [u8]) -> Request {
     ["STAGES"] => :list_stages
     ["STATEMENTS"] => :list_statements
     ["OUTAGES", meter] => :list_outages(parse_name(meter))
-    ["ANNOUNCE", start, end, stage] =>
-      :change(:announce(parse_span(start, end), parse_stage(stage)))
-    ["STATEMENT", name, ..] => :change(:publish(parse_name(name), parse_periods(words[2..])))
-    ["WITHDRAW", name] => :change(:withdraw(parse_name(name)))
+    ["ANNOUNCE" | "STATEMENT" | "WITHDRAW", ..] => :change(parse_stage_command(words))
+    ["PREVIEW", ..] => :preview(parse_stage_command(words[1..]))
     ["TABLE", area, ..] => :change(:load_table(parse_name(area), parse_rotation(words[2..])))
     ["METER", meter, area] => :change(:place_meter(parse_name(meter), parse_name(area)))
     ["RETIRE", meter] => :change(:retire_meter(parse_name(meter)))
@@ -52,14 +52,23 @@ pub fn parse(line: [u8]) -> Request {
   }
 }
 
+fn parse_stage_command(words: [Str]) -> Command {
+  match words {
+    ["ANNOUNCE", start, end, stage] => :announce(parse_span(start, end), parse_stage(stage))
+    ["STATEMENT", name, ..] => :publish(parse_name(name), parse_periods(words[2..]))
+    ["WITHDRAW", name] => :withdraw(parse_name(name))
+    else => fail Rejection.args
+  }
+}
+
 pub fn is_ping(line: [u8]) -> Bool {
   request = parse(line) catch _ { return false }
   request is :ping
 }
 
 fn is_command(word: Str) -> Bool {
-  word is "LOGIN" | "PING" | "SUBSCRIBE" | "STAGES" | "OUTAGES" | "ANNOUNCE" | "TABLE" | "METER"
-    | "RETIRE" | "EXEMPT" | "UNEXEMPT" | "STATEMENT" | "STATEMENTS" | "WITHDRAW"
+  word is "LOGIN" | "PING" | "SUBSCRIBE" | "STAGES" | "OUTAGES" | "STATEMENTS" | "TABLE" | "METER"
+    | "RETIRE" | "EXEMPT" | "UNEXEMPT"
 }
 
 fn parse_name(word: Str) -> Name { Name.of(word) else fail Rejection.name }
@@ -131,6 +140,12 @@ pub fn format_statements(entries: [Entry]) -> Text {
   })
 
   "OK {lines.size}\n{lines.join("")}"
+}
+
+pub fn format_impacts(impacts: [Impact]) -> Text {
+  var text = "OK {impacts.size}\n"
+  for impact in impacts { text.add("{impact.area} {impact.more} {impact.fewer}\n") }
+  text
 }
 
 pub fn format_outages(outages: Spans) -> Text {

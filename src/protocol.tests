@@ -23,6 +23,7 @@ test "no line makes the parser panic" (rest: List<u8>) {
     "TABLE a ",
     "TABLE a 1/",
     "ANNOUNCE 2027-01-07T10:00 2027-01-07T",
+    "PREVIEW ",
     "STATEMENT a 2027-01-07T10:00 2027-01-07T11:00 1 ",
   )
   _ = parse(concat([start, rest])) catch _ { return }

@@ -16,5 +16,5 @@ pub type Rejection =
   | taken      // A remembered statement has that name, and has other periods or has been withdrawn.
   | range      // An announcement starts too long ago or ends too far ahead.
   | full       // It would go over a quota.
-  | down       // The change couldn't be saved, and had no effect.
+  | down       // The change couldn't be saved or previewed, and had no effect.
   | unsure     // The change may or may not have been saved.

@@ -37,6 +37,8 @@ pub Spans is Json, Bytes
 
 pub fn Spans.new() -> Spans { Spans {} }
 
+pub fn Spans.minutes(self) -> Int { @list.sum(span => span.end - span.start) }
+
 // The spans that haven't ended. One that's under way keeps its start.
 pub fn Spans.not_over(self, now: Minute) -> Spans {
   claim every span: Span {

@@ -5,6 +5,7 @@ import server/store
 import ./calendar { Minute, minutes_per_day }
 import ./history { distant_past, Entry, History, is_recent, past_kept }
 import ./names { Name }
+import ./preview { Impact }
 import ./rejection { Rejection }
 import ./rotation { Rotation }
 import ./spans { covers, Span, Spans }
@@ -116,6 +117,19 @@ pub fn State.supply(self, name: Name) -> Supply? {
     area_exemptions: area.exemptions,
     meter_exemptions: meter.exemptions,
   }
+}
+
+// What those stages would do in place of these, for each area that they'd affect, in order of name.
+pub fn State.impacts_of(self, stages: Stages, now: Minute) -> List<Impact> {
+  var impacts = List<Impact>()
+  for row in @areas.all() {
+    area = row.value()
+    before = preview.coming_cuts(area.rotation, area.exemptions, @stages, now)
+    after = preview.coming_cuts(area.rotation, area.exemptions, stages, now)
+    if before != after { impacts.push(preview.impact(row.key(), before, after)) }
+  }
+
+  impacts
 }
 
 // ## Areas and meters

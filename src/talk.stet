@@ -103,6 +103,10 @@ pub fn handle_connection(edit connection: listener.Connection, tokens: access.To
         connection.flush()
         connection.send(reply_to_command(caller, command))
       }
+      :preview(command) => {
+        connection.flush()
+        connection.send(reply_to_preview(caller, command))
+      }
     }
   }
 }
@@ -152,6 +156,20 @@ fn reply_to_command(caller: access.Staff?, command: Command) -> Text {
   }
 
   "OK\n"
+}
+
+fn reply_to_preview(caller: access.Staff?, command: Command) -> Text {
+  impacts = commands.preview(caller, command) catch e {
+    return protocol.format_rejection(match e {
+      Rejection(reason) => reason
+      error.Error(failure) => {
+        Log.line("can't preview a change: {failure}")
+        :down
+      }
+    })
+  }
+
+  protocol.format_impacts(impacts)
 }
 
 // The listener calls this whenever a connection ends, unless handle_connection returned normally.
