@@ -458,6 +458,125 @@ test "a preview isn't saved, logged or sent to a feed, and works while the disk 
   })
 }
 
+// ## A day of statements
+
+fn check_and_publish_friday() {
+  expect send("operator", "PREVIEW {friday}") == "OK 2\nalex 90 0\nsoweto 270 0"
+  expect receive("m1") == "" and send("operator", "STATEMENTS") == "OK 0"
+
+  operate(friday)
+  night = "2027-01-08T22:00 2027-01-09T02:30"
+  expect receive("m1") == "UPDATE 2027-01-07T12:00 1\nADD {night}\nREMIND {night}"
+  stages = """
+    OK 4
+    2027-01-08T00:00 2027-01-08T05:00 6
+    2027-01-08T05:00 2027-01-08T16:00 3
+    2027-01-08T16:00 2027-01-09T05:00 6
+    2027-01-09T05:00 2027-01-10T00:00 2
+    """
+  expect send("operator", "STAGES") == stages
+  expect send("operator", "STATEMENTS") == "OK 1\nfri 2027-01-07T12:00 standing"
+
+  far = "STATEMENT oops 2027-01-08T00:00 2027-01-10T00:00 0 2027-06-01T00:00 2027-06-02T00:00 1"
+  for (client, line, reply) in [
+    ("operator", far, "ERR range"),
+    ("operator", "PREVIEW {far}", "ERR range"),
+    ("operator", "STATEMENT oops", "ERR args"),
+    ("operator", "PREVIEW RETIRE m1", "ERR args"),
+    ("operator", "WITHDRAW oops", "ERR statement"),
+    ("supplier", "WITHDRAW fri", "ERR denied"),
+    ("supplier", "PREVIEW WITHDRAW fri", "ERR denied"),
+  ] {
+    expect send(client, line) == reply
+  }
+
+  expect receive("m1") == "" and send("operator", "STAGES") == stages
+}
+
+fn override_and_retry_friday() {
+  announce("2027-01-09T00:00 2027-01-09T05:00 0")
+  expect receive("m1") == """
+    UPDATE 2027-01-07T12:00 1
+    CHANGE 2027-01-08T22:00 2027-01-09T02:30 2027-01-08T22:00 2027-01-09T00:00
+    """
+  operate(friday)
+  expect send("operator", "PREVIEW {friday}") == "OK 0" and receive("m1") == ""
+  expect send("operator", "{friday.trim_suffix("3")}4") == "ERR taken"
+}
+
+fn slip_and_withdraw_both() {
+  afternoon = "2027-01-08T14:00 2027-01-08T16:30"
+  evening = "2027-01-08T22:00 2027-01-09T00:00"
+  operate("STATEMENT oops 2027-01-08T00:00 2027-01-10T00:00 0")
+  expect receive("m1") == "UPDATE 2027-01-07T12:00 2\nREMOVE {afternoon}\nREMOVE {evening}"
+
+  restart_after_power_loss()
+  close("m1")
+  expect send("m1", "SUBSCRIBE m1 2880") == "OK 0"
+  expect send("operator", "PREVIEW WITHDRAW oops") == "OK 2\nalex 240 0\nsoweto 270 0"
+  operate("WITHDRAW oops")
+  expect receive("m1") == """
+    UPDATE 2027-01-07T12:00 2
+    ADD {afternoon}
+    ADD {evening}
+    REMIND {afternoon}
+    REMIND {evening}
+    """
+
+  expect send("operator", "PREVIEW WITHDRAW fri") == "OK 2\nalex 0 90\nsoweto 0 120"
+  operate("WITHDRAW fri")
+  expect receive("m1") == "UPDATE 2027-01-07T12:00 1\nREMOVE {evening}"
+  expect send("operator", "STAGES")
+    == "OK 2\n2027-01-08T00:00 2027-01-09T00:00 2\n2027-01-09T05:00 2027-01-10T00:00 2"
+  operate("WITHDRAW fri")
+  expect send("operator", friday) == "ERR taken"
+  expect send("operator", "STATEMENTS")
+    == "OK 2\nfri 2027-01-07T12:00 withdrawn\noops 2027-01-07T12:00 withdrawn"
+}
+
+fn outlast_saturday() {
+  operate("STATEMENT sat 2027-01-09T00:00 2027-01-09T05:00 6")
+  announce_many(99)
+  expect send("operator", "STATEMENTS") == "OK 1\nsat 2027-01-07T12:00 standing"
+  announce_many(1)
+  expect send("operator", "STATEMENTS") == "OK 0"
+  expect send("operator", "WITHDRAW sat") == "ERR statement"
+  expect send("operator", "OUTAGES m1")
+    == "OK 2\n2027-01-08T14:00 2027-01-08T16:30\n2027-01-09T00:00 2027-01-09T02:30"
+  operate("STATEMENT sat 2027-02-01T00:00 2027-02-02T00:00 0")
+  expect send("operator", "STAGES").starts_with("OK 3\n")
+}
+
+fn reach_quota_of_periods() {
+  // These are at the start of March.
+  lines = List.filled_by(1_997, at => "ANNOUNCE {stamp(2_880 + at)} {stamp(2_881 + at)} 1\n")
+  replies = write_bytes_until("operator", lines.join(""), 1m, reply => reply.bytes().size >= 5_991)
+  expect replies.bytes() == "OK\n".repeat(1_997)
+
+  big = "STATEMENT big 2027-02-10T00:00 2027-02-11T00:00 1"
+  for line in ["PREVIEW {big}", big] { expect send("operator", line) == "ERR full" }
+  operate("{big} 2027-03-01T00:00 2027-04-01T00:00 0")
+  announce("2027-02-20T00:00 2027-02-21T00:00 1")
+  for line in ["PREVIEW WITHDRAW big", "WITHDRAW big"] {
+    expect send("operator", line) == "ERR full"
+  }
+
+  expect send("operator", "STAGES").starts_with("OK 5\n")
+  expect send("operator", "STATEMENTS") == "OK 1\nbig 2027-01-07T12:00 standing"
+}
+
+test "statements are checked, sent, retried, withdrawn and forgotten, up to the quota" {
+  set_time_limit(120s)
+  with_server(() => {
+    follow_soweto()
+    check_and_publish_friday()
+    override_and_retry_friday()
+    slip_and_withdraw_both()
+    outlast_saturday()
+    reach_quota_of_periods()
+  })
+}
+
 // ## Tables and meters
 
 test "a meter's outages follow its area's table" {
@@ -1119,6 +1238,43 @@ test "when several clients act at once, each subscriber ends up with the saved o
   })
 }
 
+test "when a statement, its retry and its withdrawal race, nobody sees part of it" {
+  with_server(() => {
+    load_tables()
+    for client in ["retrying", "withdrawing", "checking"] {
+      expect send(client, "LOGIN operator {second_operator_token}") == "OK"
+    }
+
+    expect send("m1", "SUBSCRIBE m1 30") == "OK 0"
+    line = "STATEMENT s 2027-01-07T12:00 2027-01-09T00:00 4 2027-01-07T19:00 2027-01-09T00:00 0"
+    requests: List<(Text, Text)> = [
+      ("operator", line),
+      ("retrying", line),
+      ("withdrawing", "WITHDRAW s"),
+      ("checking", "PREVIEW {line}"),
+      ("anyone", "STAGES"),
+    ]
+    since = checkpoint()
+    replies = simulate(only: [], () => tasks.map(requests, ((client, sent)) => send(client, sent)))
+    expect since.log_lines().count(logged => logged.contains("announced")) == 1
+
+    whole = "OK 1\n2027-01-07T12:00 2027-01-07T19:00 4"
+    expect replies[3] is "OK 1\nsoweto 180 0" | "OK 0" | "ERR taken"
+    expect replies[4] == "OK 0" or replies[4] == whole
+
+    added = "UPDATE 2027-01-07T12:00 1\nADD 2027-01-07T16:00 2027-01-07T19:00"
+    news = receive("m1")
+    if replies[2] == "OK" {
+      expect replies[..2].sorted() is ["OK" | "ERR taken", "OK"]
+      expect send("anyone", "STAGES") == "OK 0"
+      expect news == "" or news == "{added}\n{added.replace("ADD", "REMOVE")}"
+    } else {
+      expect replies[..3] == ["OK", "OK", "ERR statement"]
+      expect send("anyone", "STAGES") == whole and news == added
+    }
+  })
+}
+
 fn outages_after(texts: [Text]) -> List<(Text, Text)> {
   var display = Display.new()
   for text in texts { expect display.read(text).is_empty() }
@@ -1388,6 +1544,33 @@ test "whatever fails, a cancellation is kept if it was confirmed, and not if it 
     was_saved = outages == "OK 1\n2027-01-07T17:00 2027-01-07T17:30"
     was_dropped = outages == "OK 1\n2027-01-07T17:00 2027-01-07T18:00"
     expect (was_saved and reply != "ERR down\n") or (was_dropped and reply != "OK\n")
+  })
+}
+
+test "whatever fails, a statement or a withdrawal is saved whole or not at all, and can be retried" {
+  first = "2027-01-08T00:00 2027-01-09T00:00"
+  second = "2027-01-10T00:00 2027-01-11T00:00"
+  listed = "a 2027-01-07T12:00"
+  (line, new_lists) = each(
+    (
+      "STATEMENT b {first} 0 {second} 5",
+      "OK 1\n{second} 5\nOK 2\n{listed} standing\nb 2027-01-07T12:00 standing",
+    ),
+    ("WITHDRAW a", "OK 1\n{first} 1\nOK 1\n{listed} withdrawn"),
+  )
+  with_server(() => {
+    announce("{first} 1")
+    operate("STATEMENT a {first} 2 {second} 3")
+    old_lists = send("operator", "STAGES\nSTATEMENTS")
+    reply = simulate(() => write_bytes("operator", "{line}\n", 10s).bytes())
+
+    restart_after_power_loss()
+    lists = send("anyone", "STAGES\nSTATEMENTS")
+    expect (lists == new_lists and reply != "ERR down\n")
+      or (lists == old_lists and reply != "OK\n")
+    set_clock("2027-01-07T12:00")
+    operate(line)
+    expect send("anyone", "STAGES\nSTATEMENTS") == new_lists
   })
 }
 
