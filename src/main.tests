@@ -981,7 +981,11 @@ test "through random commands, every meter has the model's outages and reminders
         1 => supply(expected.place(edit rng, model.meters[rng.below(3)]))
         2 => supply(expected.exempt(edit rng))
         3..=5 => now += [1, 29, 30, 60, 119, 120][rng.below(6)]
-        else => expect send("operator", expected.announce(edit rng)) == "OK"
+        6 | 7 => expect send("operator", expected.announce(edit rng)) == "OK"
+        else => {
+          (line, reply) = expected.operate(edit rng, now)
+          expect send("operator", line) == reply
+        }
       }
 
       set_clock(stamp(now))
@@ -1031,6 +1035,36 @@ test "through random commands and power failures, STAGES and OUTAGES give the mo
       }
 
       close("anyone")
+    }
+  })
+}
+
+test "through random statements and withdrawals, previews and lists give the model's replies" {
+  set_time_limit(120s)
+  var rng = random.new(each(0..4))
+  with_server(() => {
+    var expected = Model.new(), now = 0
+    set_clock(stamp(now))
+    for area in model.areas { supply(expected.load_table(edit rng, area)) }
+    for meter in model.meters { supply(expected.place(edit rng, meter)) }
+    for _ in 0..4 { supply(expected.exempt(edit rng)) }
+
+    // This is long enough for statements to be forgotten, and their names used again.
+    for _ in 0..300 {
+      if rng.below(20) == 0 {
+        now += [1, 119, 120][rng.below(3)]
+        set_clock(stamp(now))
+        restart_after_power_loss()
+      }
+
+      set_clock(stamp(now))
+      before = copy expected
+      (line, reply) = expected.operate(edit rng, now)
+      expect send("operator", "PREVIEW {line}")
+        == if reply == "OK" { before.preview(expected, now) } else { reply }
+      expect send("operator", line) == reply
+      expect send("operator", "STAGES") == expected.stages(now)
+      expect send("operator", "STATEMENTS") == expected.remembered()
     }
   })
 }

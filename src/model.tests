@@ -11,12 +11,17 @@ const world_length = 4 * day_length
 pub const areas: List<Text> = ["north", "south"]
 pub const meters: List<Text> = ["a", "b", "c"]
 
-data Announcement { start: Int, end: Int, stage: Int }
+data Announcement { start: Int, end: Int, stage: Int, number: Int }
+
+// Its number counts it and the announcements that were accepted before it.
+data Statement { name: Text, number: Int, line: Text, time: Int, is_withdrawn: Bool = false }
 data Exemption { subject: Text, start: Int, end: Int, is_granted: Bool }
 data Turn { day: Int, start: Int, length: Int, stage: Int }
 
 pub type Model {
-  announcements: List<Announcement> = [],
+  announcements: List<Announcement> = [],  // one for each period that hasn't been withdrawn
+  statements: List<Statement> = [],
+  accepted: Int = 0,
   exemptions: List<Exemption> = [],
   tables: Map<Text, List<Turn>> = Map(),
   homes: Map<Text, Text> = Map(),
@@ -38,8 +43,12 @@ fn Model.is_exempt(self, subject: Str, minute: Int) -> Bool {
 }
 
 fn Model.is_dark(self, meter: Str, minute: Int) -> Bool {
-  stage = @announcements.last_where(it => it.start <= minute < it.end)?.stage else 0
   area = @homes.get(meter) else panic("the meter has been placed")
+  @is_area_dark(area, minute) and not @is_exempt("meter {meter}", minute)
+}
+
+fn Model.is_area_dark(self, area: Str, minute: Int) -> Bool {
+  stage = @announcements.last_where(it => it.start <= minute < it.end)?.stage else 0
   turns = @tables.get(area) else panic("the table has been loaded")
   is_shed = turns.any(turn => {
     index = days_of_month.find(turn.day) else return false
@@ -47,7 +56,7 @@ fn Model.is_dark(self, meter: Str, minute: Int) -> Bool {
     turn.stage <= stage and start <= minute < start + turn.length
   })
 
-  is_shed and not @is_exempt("area {area}", minute) and not @is_exempt("meter {meter}", minute)
+  is_shed and not @is_exempt("area {area}", minute)
 }
 
 // Each unbroken run of dark minutes that hasn't ended, as its start and end.
@@ -82,6 +91,40 @@ fn Model.newest_announcement(self, minute: Int) -> Int? {
   @announcements.find_last_where(it => it.start <= minute < it.end)
 }
 
+fn Model.is_remembered(self, statement: Statement) -> Bool { @accepted - statement.number < 100 }
+
+fn Model.find_statement(self, name: Str) -> Int? {
+  @statements.find_where(it => it.name == name and @is_remembered(it))
+}
+
+// The reply to STATEMENTS.
+pub fn Model.remembered(self) -> Text {
+  lines = @statements.filter(it => @is_remembered(it)).map(it => {
+    "\n{it.name} {stamp(it.time)} {if it.is_withdrawn { "withdrawn" } else { "standing" }}"
+  })
+
+  "OK {lines.size}{lines.join("")}"
+}
+
+// The reply to a PREVIEW of the request that turned this model into `after`.
+pub fn Model.preview(self, after: Model, now: Int) -> Text {
+  var lines = List<Text>()
+  for area in areas {
+    var more = 0, fewer = 0
+    for minute in now..world_length {
+      match (@is_area_dark(area, minute), after.is_area_dark(area, minute)) {
+        (false, true) => more += 1
+        (true, false) => fewer += 1
+        else => {}
+      }
+    }
+
+    if more + fewer > 0 { lines.push("\n{area} {more} {fewer}") }
+  }
+
+  "OK {lines.size}{lines.join("")}"
+}
+
 // ## Random commands
 // Each of these changes the model, and returns the line that does the same to the broker.
 
@@ -96,10 +139,53 @@ fn random_period(edit rng: Rng) -> (Int, Int) {
 }
 
 pub fn Model.announce(edit self, edit rng: Rng) -> Text {
+  @accepted += 1
+  announcement = random_announcement(edit rng, @accepted)
+  @announcements.push(announcement)
+  "ANNOUNCE {announcement.words()}"
+}
+
+fn random_announcement(edit rng: Rng, number: Int) -> Announcement {
   (start, end) = random_period(edit rng)
-  stage = rng.below(5)
-  @announcements.push(Announcement { start, end, stage })
-  "ANNOUNCE {stamp(start)} {stamp(end)} {stage}"
+  Announcement { start, end, stage: rng.below(5), number }
+}
+
+fn Announcement.words(self) -> Text { "{stamp(@start)} {stamp(@end)} {@stage}" }
+
+// An operator's request of any kind, which may be refused. This returns the reply too.
+pub fn Model.operate(edit self, edit rng: Rng, now: Int) -> (Text, Text) {
+  earlier = rng.choice(@statements.last_items([2, 100][rng.below(2)]))
+  match (rng.below(8), copy earlier) {
+    (0..=2, _) => (@announce(edit rng), "OK")
+    (3, some(statement)) => ("WITHDRAW {statement.name}", @withdraw(statement.name))
+    (4, some(statement)) if @is_remembered(statement) =>
+      (statement.line, @repeat(statement.name, statement.line))
+    else => @publish(edit rng, now)
+  }
+}
+
+fn Model.publish(edit self, edit rng: Rng, now: Int) -> (Text, Text) {
+  name = "s{rng.below(90)}"
+  periods = List.filled_by(1 + rng.below(4), _ => random_announcement(edit rng, @accepted + 1))
+  line = "STATEMENT {name} {periods.map(it => it.words()).join(" ")}"
+  if @find_statement(name) is not none { return (line, @repeat(name, line)) }
+
+  @accepted += 1
+  @announcements.append(periods)
+  @statements.push(Statement { name, number: @accepted, line, time: now })
+  (line, "OK")
+}
+
+fn Model.repeat(self, name: Str, line: Str) -> Text {
+  statement = @statements[@find_statement(name) else panic("the name is remembered")]
+  if statement.line == line and not statement.is_withdrawn { "OK" } else { "ERR taken" }
+}
+
+fn Model.withdraw(edit self, name: Str) -> Text {
+  at = @find_statement(name) else return "ERR statement"
+  @statements[at].is_withdrawn = true
+  @announcements.retain(it => it.number != @statements[at].number)
+  "OK"
 }
 
 pub fn Model.load_table(edit self, edit rng: Rng, area: Str) -> Text {
