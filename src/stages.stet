@@ -19,10 +19,21 @@ pub type Stages { pub readonly periods: List<Period> = [] }
 
 pub Stages is Json, Bytes
 
+// The store runs this on what it saves and reads, so it compares only neighbors.
 fn are_in_order(periods: [Period]) -> Bool {
-  every j in 0..periods.size {
+  claim result == every j in 0..periods.size {
     every i in 0..j { periods[i].span.end <= periods[j].span.start }
   }
+
+  for next in 1..periods.size {
+    invariant every j in 0..min(next, periods.size) {
+      every i in 0..j { periods[i].span.end <= periods[j].span.start }
+    }
+
+    if periods[next - 1].span.end > periods[next].span.start { return false }
+  }
+
+  true
 }
 
 // Whether the stage in force at that minute is `stage` or higher.
@@ -45,10 +56,14 @@ pub fn Stages.announce(edit self, span: Span, stage: Stage) {
   claim @periods.size
     <= (old @periods).size + (if stage > 0 { 1 } else { 0 }) + (if span.start > 0 { 1 } else { 0 })
 
-  proof at_most_one_is_split(@periods, span)
-  var periods = parts_before(@periods, span.start)
-  if stage > 0 { periods.push(Period { span, stage }) }
-  @periods = periods + parts_from(@periods, span.end)
+  // A withdrawal may call this 20,000 times, so it rebuilds just the periods that it overlaps.
+  first = @periods.partition_point(it => it.span.end <= span.start)
+  end = @periods.partition_point(it => it.span.start < span.end)
+  proof at_most_one_is_split(@periods[first..end], span)
+  var parts = parts_before(@periods[first..end], span.start)
+  if stage > 0 { parts.push(Period { span, stage }) }
+  parts.append(parts_from(@periods[first..end], span.end))
+  @periods.replace_range(first, end, parts)
 }
 
 proof fn at_most_one_is_split(periods: [Period], span: Span) {
