@@ -142,6 +142,29 @@ def fill_quotas(operator, supplier):
     return [span(at * 30 + (5 if at < 2000 else 0), at * 30 + 20) for at in range(88 * 48)]
 
 
+def fill_history(operator):
+    """Sends 100 statements of 200 periods, which leave 2,000 in force and change no outage."""
+    with timed("100 of the longest statements"):
+        for n in range(100):
+            hours = ((n * 200 + at) % 1999 for at in range(200))
+            periods = " ".join(f"{span(at * 60, at * 60 + 60)} {10 + n % 7}" for at in hours)
+            operator.run(f"STATEMENT {n:064} {periods}")
+
+
+def check_preview(operator, supplier, outages):
+    """Previews a cancellation of everything, for the two busiest areas and 1,000 ordinary ones."""
+    slots = [f"{hour:02}:00-{hour + 2:02}:00/10" for hour in range(0, 24, 4)]
+    supplier.run(*(table(f"z{n:03}", slots) for n in range(1000)))
+    with timed("a preview for 1,000 areas"):
+        operator.send(f"PREVIEW ANNOUNCE {span(0, 88 * DAY)} 0")
+        assert operator.listing("OK") == [
+            f"comb 0 {len(outages) * 20 - 1000 * 5}",
+            f"dark 0 {88 * DAY - 1000 * 5}",
+            f"town 0 {88 * 450}",
+            *(f"z{n:03} 0 {88 * 720}" for n in range(1000)),
+        ]
+
+
 def check_second_broker():
     """It can't start on the first one's port or folder, or without tokens."""
     for folder, settings, code in [("other", SETTINGS, 1), (FOLDER, SETTINGS, 3), ("other", {}, 2)]:
@@ -222,6 +245,8 @@ def main():
         for meter in subscribe_many(operator, supplier):
             meter.close()
         outages = fill_quotas(operator, supplier)
+        fill_history(operator)
+        check_preview(operator, supplier, outages)
 
     with broker() as process:  # The first one was killed.
         comb, dark = Client(), Client()
@@ -232,7 +257,16 @@ def main():
             dark.send("SUBSCRIBE dark 30")
             assert len(dark.listing("OK")) == 2000
 
-        Client("operator").run(f"ANNOUNCE {span(0, 88 * DAY)} 0")
+        operator = Client("operator")
+        operator.send("STATEMENTS")
+        assert [line.split()[0] for line in operator.listing("OK")] == [f"{n:064}" for n in range(100)]
+        operator.run(f"STATEMENT calm {span(0, 88 * DAY)} 0")
+        assert comb.listing("UPDATE") == [f"REMOVE {outage}" for outage in outages]
+        with timed("a withdrawal after the longest history"):
+            operator.run("WITHDRAW calm")
+            assert comb.listing("UPDATE") == [f"ADD {outage}" for outage in outages]
+
+        operator.run(f"ANNOUNCE {span(0, 88 * DAY)} 0")
         assert comb.listing("UPDATE") == [f"REMOVE {outage}" for outage in outages]
 
         process.terminate()
