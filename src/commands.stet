@@ -65,6 +65,9 @@ pub fn run(caller: Staff?, command: Command) {
   claim before apply(_, applied, _) { applied == command }
   claim if succeeds { saved_state.Database.change returned _ }
 
+  // It's one change, which the store saves whole or not at all.
+  claim saved_state.Database.change.calls.size <= 1
+
   name = access.require_role(caller, command.role())
   database.change(rules.no_caller(), (state, tx) => {
     is_new = apply(edit state, command, calendar.minute_of(tx.now))
@@ -74,7 +77,10 @@ pub fn run(caller: Staff?, command: Command) {
 
 // Tries the command on a copy of the saved data, so it fails just as the command would.
 pub fn preview(caller: Staff?, command: Command) -> List<Impact> {
-  _ = access.require_role(caller, command.role())
+  claim if succeeds { caller is some(staff) and staff.role is :operator }
+  claim never uses saved_state.Store except [saved_state.Database.state]
+
+  _ = access.require_role(caller, :operator)
   now = calendar.now()
 
   // There may be many areas, and this lets other connections be served meanwhile.
@@ -109,8 +115,13 @@ pub fn apply(edit state: State, command: Command, now: Minute) -> Bool {
   claim if command.sets_stages() {
     state.has_tables_of(old state)
   } else {
-    state.stages == old state.stages
+    state.stages == old state.stages and identical(state.history(), (old state).history())
   }
+
+  claim if succeeds and (old state).follows_history() { state.follows_history() }
+
+  // A retry changes nothing.
+  claim if succeeds and not result { identical(state, old state) }
 
   // Nobody gains or loses a cut by a command that's about other meters or other minutes.
   claim if succeeds {

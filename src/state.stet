@@ -3,7 +3,9 @@
 import server/saved_state
 import server/store
 import ./calendar { Minute, minutes_per_day }
-import ./history { distant_past, Entry, History, is_recent, past_kept }
+import ./history {
+  distant_past, Entry, History, is_recent, last_hundred, last_stage, past_kept, reaches_with,
+}
 import ./names { Name }
 import ./preview { Impact }
 import ./rejection { Rejection }
@@ -46,6 +48,10 @@ pub State is saved_state.Stored {
     kept_areas =
       tx.keeps_rule("every meter is in an area that has a table", areas_stay and areas_exist)
     proved require kept_areas
+
+    if not tx.skips_proof {
+      proved require if before.follows_history() { after.follows_history() }
+    }
   }
 }
 
@@ -83,6 +89,15 @@ pub spec fn State.is_exempt(self, subject: Subject, minute: Int) -> Bool {
 // Whether the two have the same areas and meters, with the same rotations and exemptions.
 pub spec fn State.has_tables_of(self, other: State) -> Bool {
   identical(self, State { ..other, stages: @stages, histories: @histories })
+}
+
+// Whether each minute has the stage of the newest announcement that covers it and still stands.
+pub spec fn State.follows_history(self) -> Bool { @history().leads_to(@stages) }
+
+// That's so of a new store, and of one from before there were statements. State.rules keeps it so.
+pub proof fn follows_history_at_first(state: State) {
+  require state.histories.row(history_key) is none
+  claim state.follows_history()
 }
 
 // Whether the meter is without power at that minute.
@@ -268,11 +283,57 @@ pub fn State.announce(edit self, span: Span, stage: Stage, now: Minute) {
   claim succeeds == (is_timely(span, now) and @stages.periods.size <= 2_000)
   claim if is_timely(span, now) and (old @stages).periods.size + 2 <= 2_000 { succeeds }
 
+  claim if succeeds {
+    @remembers((old self).history(), Entry {
+      kind: :plain,
+      time: now,
+      periods: [Period { span, stage }],
+    })
+  }
+
+  claim if succeeds and (old self).follows_history() { @follows_history() }
+
   @accept(@history(), Entry { kind: :plain, time: now, periods: [Period { span, stage }] })
 }
 
 // Returns false for a retry, which changes nothing.
 pub fn State.publish(edit self, name: Name, periods: [Period], now: Minute) -> Bool {
+  // A remembered name changes nothing, and is accepted just for the same periods, while they stand.
+  spec known = (old self).history().statement(name)
+  claim if known is some(sent) {
+    identical(self, old self)
+      and succeeds == (sent.kind == :standing(name) and sent.periods == periods)
+  }
+
+  claim if succeeds { result == (known is none) }
+
+  // Otherwise each minute gets the stage of the last period that covers it. The rest stay as they
+  // were, apart from those over a week old.
+  claim if succeeds and known is none {
+    every minute: Int {
+      every level: ActiveStage {
+        reaches(@stages.periods, minute, level)
+          == (is_recent(minute, now)
+            and reaches_with(last_stage(periods, minute), old @stages, minute, level))
+      }
+    }
+  }
+
+  claim @has_tables_of(old self)
+
+  // It's refused only if a period is out of range, or it would leave too many in the end.
+  spec are_timely = every period in periods { is_timely(period.span, now) }
+  claim if known is none { succeeds == (are_timely and @stages.periods.size <= 2_000) }
+  claim if known is none and are_timely and (old @stages).periods.size + 2 * periods.size <= 2_000 {
+    succeeds
+  }
+
+  claim if succeeds and known is none {
+    @remembers((old self).history(), Entry { kind: :standing(name), time: now, periods })
+  }
+
+  claim if succeeds and (old self).follows_history() { @follows_history() }
+
   history = @history()
   if history.statement(name) is some(earlier) {
     if earlier.kind is :withdrawn(_) or earlier.periods != periods { fail Rejection.taken }
@@ -285,6 +346,30 @@ pub fn State.publish(edit self, name: Name, periods: [Period], now: Minute) -> B
 
 // Returns false if the statement has been withdrawn already, and then changes nothing.
 pub fn State.withdraw(edit self, name: Name, now: Minute) -> Bool {
+  // Unless the statement stands, nothing changes. If it does, only the quota can refuse this.
+  spec known = (old self).history().statement(name)
+  spec stands = known?.kind == :standing(name)
+  claim if stands {
+    succeeds == (@stages.periods.size <= 2_000)
+  } else {
+    identical(self, old self) and succeeds == (known is not none)
+  }
+
+  claim if succeeds { result == stands }
+
+  // From a week ago onward, the stages are what they would be had it never been sent.
+  claim if succeeds and stands and (old self).follows_history() {
+    every minute: Int {
+      every level: ActiveStage {
+        reaches(@stages.periods, minute, level)
+          == (is_recent(minute, now) and (old self).history().reaches_without(name, minute, level))
+      }
+    }
+  }
+
+  claim @has_tables_of(old self)
+  claim if succeeds and (old self).follows_history() { @follows_history() }
+
   var history = @history()
   if not history.withdraw(name) { return false }
   @stages = history.replay()
@@ -292,8 +377,39 @@ pub fn State.withdraw(edit self, name: Name, now: Minute) -> Bool {
   true
 }
 
+// Whether it has just the statements among the last 100 announcements, once that entry is added.
+spec fn State.remembers(self, earlier: History, entry: Entry) -> Bool {
+  latest = last_hundred(earlier.entries + [entry])
+  if any it in latest { it.name() is not none } {
+    @history().entries == latest
+  } else {
+    @history().entries.is_empty()
+  }
+}
+
 // Applies the entry, and adds it to the history. Only what's left at the end has to fit the quota.
 fn State.accept(edit self, take history: History, entry: Entry) {
+  claim if succeeds {
+    every minute: Int {
+      every level: ActiveStage {
+        reaches(@stages.periods, minute, level)
+          == reaches_with(entry.stage_at(minute), old @stages, minute, level)
+      }
+    }
+  }
+
+  claim @has_tables_of(old self)
+  claim @stages.periods.size <= (old @stages).periods.size + 2 * entry.periods.size
+  claim succeeds
+    == (@stages.periods.size <= 2_000
+      and every period in entry.periods { is_timely(period.span, entry.time) })
+
+  claim if succeeds { @remembers(old history, entry) }
+
+  spec has_new_name = entry.name() is none
+    or every other in (old history).entries { other.name() != entry.name() }
+  claim if succeeds and (old history).leads_to(old @stages) and has_new_name { @follows_history() }
+
   if not entry.periods.all(period => is_in_range(period.span, entry.time)) { fail Rejection.range }
   entry.apply_to(edit @stages)
   if @stages.periods.size > max_periods { fail Rejection.full }
