@@ -10,7 +10,7 @@ import ./preview { Impact }
 import ./rotation { Rotation }
 import ./spans { Span }
 import ./stages { Period, Stage }
-import ./state { database, State, Subject }
+import ./state { database, same_stage_same_cuts, State, Subject }
 
 pub type Command =
   | announce(Span, Stage)
@@ -37,7 +37,7 @@ spec fn Command.is_about(self, meter: Name, area: Name?, minute: Minute) -> Bool
   match self {
     :announce(span, _) => span.covers(minute)
     :publish(_, periods) => any period in periods { period.span.covers(minute) }
-    :withdraw(_) => true
+    :withdraw(_) => true  // That depends on the statement, so `apply` has a claim just for it.
     :load_table(name, _) => area == name
     :place_meter(name, _) | :retire_meter(name) => meter == name
     :set_exempt(:area(name), span, _) => area == name and span.covers(minute)
@@ -133,6 +133,23 @@ pub fn apply(edit state: State, command: Command, now: Minute) -> Bool {
         }
       }
     }
+  } by {
+    same_stage_same_cuts(old state, state)
+  }
+
+  // Nor by a withdrawal, at a minute that the statement left alone.
+  claim if succeeds and command is :withdraw(name) and (old state).follows_history() {
+    every meter: Name {
+      every minute: Minute {
+        if is_recent(minute, now)
+            and (old state).history().statement(name) is some(sent)
+            and sent.stage_at(minute) is none {
+          state.is_cut(meter, minute) == (old state).is_cut(meter, minute)
+        }
+      }
+    }
+  } by {
+    same_stage_same_cuts(old state, state)
   }
 
   // Whatever the clock says, nobody below their quota loses an exempt minute unless it's withdrawn.

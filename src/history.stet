@@ -234,10 +234,32 @@ pub fn History.withdraw(edit self, name: Name) -> Bool {
     withdrawn_is_unsent(old @entries, @entries, name, minute)
   }
 
+  // A minute that the statement left alone keeps its stage.
+  claim every minute: Int {
+    if (old self).has_distinct_names()
+        and (old self).statement(name) is some(sent)
+        and sent.stage_at(minute) is none {
+      every level: ActiveStage { @reaches(minute, level) == (old self).reaches(minute, level) }
+    }
+  } by {
+    same_stages_agree(old @entries, @entries, minute)
+  }
+
   at = @entries.find_where(entry => entry.name() == name) else fail Rejection.statement
   if @entries[at].kind is :withdrawn(_) { return false }
   @entries[at].kind = :withdrawn(name)
   true
+}
+
+proof fn same_stages_agree(before: [Entry], after: [Entry], minute: Int) {
+  require after.size == before.size
+  require every at, entry in before { after[at].stage_at(minute) == entry.stage_at(minute) }
+
+  claim newest_stage(after, minute) == newest_stage(before, minute)
+
+  if before.size > 0 {
+    same_stages_agree(before[..before.size - 1], after[..after.size - 1], minute)
+  }
 }
 
 proof fn withdrawn_is_unsent(before: [Entry], after: [Entry], name: Name, minute: Int) {

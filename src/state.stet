@@ -111,6 +111,22 @@ pub spec fn State.is_cut(self, meter: Name, minute: Minute) -> Bool {
   is_shed and not @is_exempt(:area(area), minute) and not @is_exempt(:meter(meter), minute)
 }
 
+// A change of stages affects a minute's cuts only through that minute's stage.
+pub proof fn same_stage_same_cuts(before: State, after: State) {
+  claim every meter: Name {
+    every minute: Minute {
+      has_same_stage = every level: ActiveStage {
+        reaches(after.stages.periods, minute, level)
+          == reaches(before.stages.periods, minute, level)
+      }
+
+      if after.has_tables_of(before) and has_same_stage {
+        after.is_cut(meter, minute) == before.is_cut(meter, minute)
+      }
+    }
+  }
+}
+
 // Returns none if there's no such meter.
 pub fn State.supply(self, name: Name) -> Supply? {
   claim (result is none) == (@area_of(name) is none)

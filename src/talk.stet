@@ -35,6 +35,11 @@ pub fn handle_connection(edit connection: listener.Connection, tokens: access.To
     }
   }
 
+  // So does a preview.
+  claim before commands.preview(sender, _) {
+    sender is none or (last access.Tokens.sign_in returned staff and sender == staff)
+  }
+
   // A command or a subscription is passed on as it was read.
   claim before commands.run(_, command) {
     last protocol.parse returned asked and asked == :change(command)
