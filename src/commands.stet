@@ -148,8 +148,6 @@ pub fn apply(edit state: State, command: Command, now: Minute) -> Bool {
         }
       }
     }
-  } by {
-    same_stage_same_cuts(old state, state)
   }
 
   // Whatever the clock says, nobody below their quota loses an exempt minute unless it's withdrawn.

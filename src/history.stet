@@ -82,7 +82,6 @@ pub fn Entry.apply_to(self, edit stages: Stages) {
   if distant_past(@time) is some(past) { stages.announce(past, 0) }
   spec recent = stages
   for at, period in @periods {
-    invariant stages.periods.size <= recent.periods.size + 2 * at
     invariant every minute: Int {
       every level: ActiveStage {
         reaches(stages.periods, minute, level)
@@ -177,9 +176,6 @@ pub fn History.add(edit self, take entry: Entry) {
   spec whole = self
   while @entries.count(it => it.is_announcement()) > max_announcements {
     invariant last_hundred(@entries) == last_hundred(whole.entries)
-    invariant every minute: Int {
-      every level: ActiveStage { @reaches(minute, level) == whole.reaches(minute, level) }
-    }
 
     prove every minute: Int {
       newest_stage(@entries, minute)
@@ -241,25 +237,12 @@ pub fn History.withdraw(edit self, name: Name) -> Bool {
         and sent.stage_at(minute) is none {
       every level: ActiveStage { @reaches(minute, level) == (old self).reaches(minute, level) }
     }
-  } by {
-    same_stages_agree(old @entries, @entries, minute)
   }
 
   at = @entries.find_where(entry => entry.name() == name) else fail Rejection.statement
   if @entries[at].kind is :withdrawn(_) { return false }
   @entries[at].kind = :withdrawn(name)
   true
-}
-
-proof fn same_stages_agree(before: [Entry], after: [Entry], minute: Int) {
-  require after.size == before.size
-  require every at, entry in before { after[at].stage_at(minute) == entry.stage_at(minute) }
-
-  claim newest_stage(after, minute) == newest_stage(before, minute)
-
-  if before.size > 0 {
-    same_stages_agree(before[..before.size - 1], after[..after.size - 1], minute)
-  }
 }
 
 proof fn withdrawn_is_unsent(before: [Entry], after: [Entry], name: Name, minute: Int) {

@@ -26,10 +26,6 @@ fn are_in_order(periods: [Period]) -> Bool {
   }
 
   for next in 1..periods.size {
-    invariant every j in 0..min(next, periods.size) {
-      every i in 0..j { periods[i].span.end <= periods[j].span.start }
-    }
-
     if periods[next - 1].span.end > periods[next].span.start { return false }
   }
 
