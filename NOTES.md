@@ -5,7 +5,7 @@ None.
 
 ## Rules that must always hold
 1. Each minute is governed by the newest announcement that covers it and hasn't been withdrawn.
-2. My outages are exactly the minutes when my area's table cuts power at the stage in force, less my exemptions.
+2. My outages are exactly the minutes when my area's table cuts power at the stage in force, less my exemptions. A feed adds its margin before and after each, and nothing more.
 3. My outages never overlap or touch, so one that crosses midnight is a single outage.
 4. I'm told every change to my coming outages, and nothing about an outage that stays as it was.
 5. I get one reminder for each cut, at my lead time, and never one for a cut that has been cancelled.
@@ -17,6 +17,8 @@ None.
 11. A feed is never told anything about a meter that was added after its own was retired.
 12. A statement or a withdrawal takes effect whole or not at all. No list, update, reminder or restart ever shows part of one.
 13. A preview or a retry changes nothing.
+14. My feed's list never shows the power as on during one of my cuts, or within my margin of one.
+15. One feed's margin changes nothing that any other connection is told.
 
 ## Other rules
 - Anyone may follow a meter by name, and so can work out its exemptions.
@@ -43,7 +45,10 @@ None.
 - A meter's feeds and exemptions go with it when it moves. An area's exemptions outlast its table, and can't be withdrawn for just one meter.
 - A `TABLE` with no slots leaves the area without cuts. Areas are never removed.
 - Any supplier may change any area or meter, and any operator may override any other. Each announcement and withdrawal is logged once, with its operator's name.
-- A meter may have several feeds at once, each with its own lead time.
+- A meter may have several feeds at once, each with its own lead time and margin.
+- Cuts whose margins overlap or touch are one outage on that feed (rule 3), and so get one reminder. While it's under way, it's listed from the first cut's margin, even if that cut is over.
+- A margin goes with its cut. If a cut that's under way is ended early, the margin follows its new end. If it's cancelled from its start, as a withdrawal may do, no margin is left.
+- A margin stops at the ends of the calendar, 1970-01-01T00:00 and 9999-12-31T23:59.
 - A client that sends several commands at once has to stay for the replies. Once one can't be sent, the rest aren't run.
 - A connection is allowed 64 KB of memory, whatever its feed takes.
 - A broker with room for under 32 connections keeps half of them for staff. The first time that it turns a client away to keep that room, it says so in its log.
