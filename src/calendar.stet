@@ -10,6 +10,8 @@ const last_day = 2_932_896  // 9999-12-31
 // Minutes since 1970-01-01T00:00, local time.
 pub type Minute = Int where 0 <= it < (last_day + 1) * minutes_per_day
 
+pub const last_minute: Minute = (last_day + 1) * minutes_per_day - 1
+
 pub fn minute_of(moment: Moment) -> Minute {
   Minute.of((moment + utc_offset).ms().floor_div(60_000))
     else panic("the clock is between 1970 and 9999")

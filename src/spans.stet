@@ -29,6 +29,16 @@ pub fn are_apart(spans: [Span]) -> Bool {
   }
 }
 
+// How many minutes to add before and after a span.
+pub type Margin = Int where 0 <= it <= 60
+
+// Whether the minute is in one of the spans, or within that margin of one. No span can cover the
+// calendar's last minute, since it would have nowhere to end.
+pub spec fn is_near(spans: [Span], minute: Int, margin: Margin) -> Bool {
+  0 <= minute < calendar.last_minute
+    and any span in spans { span.start - margin <= minute < span.end + margin }
+}
+
 // A set of minutes, kept as the fewest spans that make it up.
 pub type Spans { pub readonly list: List<Span> = [] }
   claim are_apart(@list)
@@ -46,6 +56,21 @@ pub fn Spans.not_over(self, now: Minute) -> Spans {
   }
 
   Spans { list: @list.filter(span => span.end > now) }
+}
+
+// Starts each span earlier and ends it later, and joins those that then overlap or touch.
+pub fn Spans.widened(take self, margin: Margin) -> Spans {
+  claim every minute: Int {
+    covers(result.list, minute) == is_near(old @list, minute, margin)
+  }
+
+  claim if margin == 0 { result == old self }
+
+  if margin == 0 { return self }
+  join(@list.map(span => Span {
+    start: max(span.start - margin, 0),
+    end: min(span.end + margin, calendar.last_minute),
+  }))
 }
 
 pub fn Spans.overlapping(self, span: Span) -> [Span] {

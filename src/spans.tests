@@ -13,3 +13,17 @@ test "holes shorten, split and remove spans, and one that only touches does noth
   holes = spans_of([(0, 10), (15, 32), (34, 35), (50, 60), (80, 90)])
   expect whole.without(holes) == spans_of([(10, 15), (32, 34), (35, 40), (70, 80)])
 }
+
+test "spans whose margins overlap or touch are joined, and those left a minute apart aren't" {
+  cuts = spans_of([(100, 110), (111, 112), (132, 140), (161, 170)])
+  expect cuts.widened(0) == cuts
+  expect cuts.widened(10).list == [Span { start: 90, end: 150 }, Span { start: 151, end: 180 }]
+  expect cuts.widened(60).list == [Span { start: 40, end: 230 }]
+  expect Spans.new().widened(60).list.is_empty()
+}
+
+test "a margin stops at the ends of the calendar" {
+  late = calendar.parse("9999-12-31T23:30") else panic("a test's times are valid")
+  expect spans_of([(5, 10), (late, late + 10)]).widened(60).list.map(span => "{span}")
+    == ["1970-01-01T00:00 1970-01-01T01:10", "9999-12-31T22:30 9999-12-31T23:59"]
+}
