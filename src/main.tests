@@ -959,6 +959,78 @@ test "a cut that's already within the lead time gets its reminder at once" {
   })
 }
 
+// ## Margins
+
+// Meter m1 has a cut from 12:40 to 14:30, and m2 had one that ended at 11:55.
+fn load_midday_cuts() {
+  supply("TABLE soweto 7/12:40-14:30/2 7/22:00-24:00/4")
+  supply("TABLE alex 7/09:30-11:55/2")
+  supply("METER m1 soweto")
+  supply("METER m2 alex")
+  announce("2027-01-07T00:00 2027-01-08T00:00 2")
+}
+
+test "a margin widens one feed's list, updates and reminders, and nobody else's" {
+  with_server(() => {
+    load_midday_cuts()
+    wide = "2027-01-07T12:30 2027-01-07T14:40"
+    expect send("wide", "SUBSCRIBE m1 30 10") == "OK 1\n{wide}\nREMIND {wide}"
+    for (client, line) in [
+      ("plain", "SUBSCRIBE m1 30"),
+      ("zero", "SUBSCRIBE m1 30 0"),
+      ("anyone", "OUTAGES m1"),
+    ] {
+      expect send(client, line) == "OK 1\n2027-01-07T12:40 2027-01-07T14:30"
+    }
+
+    statement = "STATEMENT eve 2027-01-07T16:00 2027-01-08T00:00 4"
+    expect send("operator", "PREVIEW {statement}") == "OK 1\nsoweto 120 0"
+    operate(statement)
+    update = "UPDATE 2027-01-07T12:00 1"
+    expect receive("wide") == "{update}\nADD 2027-01-07T21:50 2027-01-08T00:10"
+    for client in ["plain", "zero"] {
+      expect receive(client) == "{update}\nADD 2027-01-07T22:00 2027-01-08T00:00"
+    }
+
+    supply("EXEMPT meter m1 2027-01-07T23:00 2027-01-08T00:00")
+    expect receive("wide")
+      == "{update}\nCHANGE 2027-01-07T21:50 2027-01-08T00:10 2027-01-07T21:50 2027-01-07T23:10"
+    operate("WITHDRAW eve")
+    expect receive("wide") == "{update}\nREMOVE 2027-01-07T21:50 2027-01-07T23:10"
+  })
+}
+
+test "an outage has begun at its earlier start, and hasn't ended until its later end" {
+  with_server(() => {
+    load_midday_cuts()
+    expect send("ending", "SUBSCRIBE m2 30 10") == "OK 1\n2027-01-07T09:20 2027-01-07T12:05"
+    expect send("ended", "SUBSCRIBE m2 30 5") == "OK 0"
+    expect send("begun", "SUBSCRIBE m1 30 60") == "OK 1\n2027-01-07T11:40 2027-01-07T15:30"
+  })
+}
+
+test "a bad margin is reported after a bad name or lead, and before an unknown meter" {
+  with_server(() => {
+    load_midday_cuts()
+    for (words, reply) in [
+      ("m1 30 61", "ERR margin"),
+      ("m1 30 -1", "ERR margin"),
+      ("m1 30 ten", "ERR margin"),
+      ("m1 30 1.5", "ERR margin"),
+      ("m1 30 99999999999999999999", "ERR margin"),
+      ("nobody 30 61", "ERR margin"),
+      ("m1 0 61", "ERR lead"),
+      ("m/1 0 61", "ERR name"),
+      ("m1 30 10 5", "ERR args"),
+    ] {
+      expect send("meter", "SUBSCRIBE {words}") == reply
+    }
+
+    expect send("meter", "PING") == "PONG"
+    expect send_last("meter", "SUBSCRIBE nobody 30 10") == "ERR meter"
+  })
+}
+
 // ## Against the model
 
 test "through random commands, every meter has the model's outages and reminders" {

@@ -10,7 +10,7 @@ import ./names { Name }
 import ./preview { Impact }
 import ./rejection { Rejection }
 import ./rotation { Rotation, Slot, SlotLength, SlotStart }
-import ./spans { Span, Spans }
+import ./spans { Margin, Span, Spans }
 import ./stages { ActiveStage, Period, Stage }
 import ./state { Subject }
 
@@ -21,7 +21,7 @@ const max_statement_periods = 200
 pub type Request =
   | sign_in(Role, token: Text)
   | ping
-  | subscribe(meter: Name, lead: Lead)
+  | subscribe(meter: Name, lead: Lead, margin: Margin)
   | list_stages
   | list_statements
   | list_outages(meter: Name)
@@ -34,7 +34,9 @@ pub fn parse(line: [u8]) -> Request {
   match words {
     ["LOGIN", role, token] => :sign_in(Role.from_name(role) else fail Rejection.unknown, token)
     ["PING"] => :ping
-    ["SUBSCRIBE", meter, lead] => :subscribe(parse_name(meter), parse_lead(lead))
+    ["SUBSCRIBE", meter, lead] => :subscribe(parse_name(meter), parse_lead(lead), 0)
+    ["SUBSCRIBE", meter, lead, margin] =>
+      :subscribe(parse_name(meter), parse_lead(lead), parse_margin(margin))
     ["STAGES"] => :list_stages
     ["STATEMENTS"] => :list_statements
     ["OUTAGES", meter] => :list_outages(parse_name(meter))
@@ -101,6 +103,10 @@ fn parse_periods(words: [Str]) -> List<Period> {
 
 fn parse_lead(word: Str) -> Lead {
   Lead.of(word.parse_digits(10) else fail Rejection.lead) else fail Rejection.lead
+}
+
+fn parse_margin(word: Str) -> Margin {
+  Margin.of(word.parse_digits(10) else fail Rejection.margin) else fail Rejection.margin
 }
 
 fn parse_rotation(words: [Str]) -> Rotation {

@@ -20,6 +20,7 @@ test "no line makes the parser panic" (rest: List<u8>) {
   start = each(
     "",
     "LOGIN ",
+    "SUBSCRIBE m 30 ",
     "TABLE a ",
     "TABLE a 1/",
     "ANNOUNCE 2027-01-07T10:00 2027-01-07T",

@@ -8,6 +8,7 @@ pub type Rejection =
   | time       // A time is malformed, or a period doesn't end after it starts.
   | stage      // A stage is malformed or out of range.
   | lead       // A lead time is malformed or out of range.
+  | margin     // A margin is malformed or out of range.
   | name       // A name is malformed.
   | slot       // A slot of a rotation table is malformed.
   | area       // No table has been loaded for that area.

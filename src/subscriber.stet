@@ -6,11 +6,12 @@ import ./calendar { Minute }
 import ./feed { Feed, Lead }
 import ./names { Name }
 import ./protocol
+import ./spans { Margin, Spans }
 import ./state { database, State }
 import ./supply { Supply }
 
 // Returns when the connection should be closed.
-pub fn follow(edit connection: Connection, meter: Name, lead: Lead) {
+pub fn follow(edit connection: Connection, meter: Name, lead: Lead, margin: Margin) {
   // The feed is given this meter's outages, from the latest reading of the store and of the clock.
   claim before Supply.outages(source) {
     last saved_state.Database<State>.state returned saved and saved.supply(meter) == source
@@ -22,12 +23,18 @@ pub fn follow(edit connection: Connection, meter: Name, lead: Lead) {
       or (last Supply.outages(earlier) returned _ and earlier.serial == source.serial)
   }
 
+  // Each reading is widened by this feed's margin, whole: a cut that's over may still have a
+  // margin.
+  claim before Spans.widened(cuts, given_margin) {
+    given_margin == margin and last Supply.outages returned cuts
+  }
+
   claim before Feed.new(given_lead, outages, time) {
-    given_lead == lead and last Supply.outages returned outages and last calendar.now returned time
+    given_lead == lead and last Spans.widened returned outages and last calendar.now returned time
   }
 
   claim before Feed.update(_, outages, time) {
-    last Supply.outages returned outages and last calendar.now returned time
+    last Spans.widened returned outages and last calendar.now returned time
   }
 
   // It watches for any change to what those outages came from.
@@ -56,24 +63,27 @@ pub fn follow(edit connection: Connection, meter: Name, lead: Lead) {
         saved_state.Database<State>.state called and calendar.now called
       })
       and (after saved_state.Database<State>.state returned _ { Supply.outages called })
-      and after Supply.outages returned _ { Feed.update called }
+      and (after Supply.outages returned _ { Spans.widened called })
+      and after Spans.widened returned _ { Feed.update called }
   }
 
   // It never waits while it owes the meter a change or a reminder about those outages.
   claim before read_line_during(_, time, _) {
     last calendar.now returned time
-      and last Supply.outages returned outages
+      and last Supply.outages returned cuts
+      and last Spans.widened(cuts, _) returned outages
       and last Feed.is_due(checked, _) returned _
       and checked.is_up_to_date(outages, time)
   }
 
   var supply =
     database.state().supply(meter) else return connection.send(protocol.format_rejection(:meter))
-  var feed = Feed.new(lead, supply.outages(), calendar.now())
+  var feed = Feed.new(lead, supply.outages().widened(margin), calendar.now())
   connection.send(protocol.format_outages(feed.told))
 
   loop {
-    invariant last Supply.outages returned outages
+    invariant last Supply.outages returned cuts
+      and last Spans.widened(cuts, _) returned outages
       and every time: Minute { feed.is_due(time) or feed.is_up_to_date(outages, time) }
 
     news = watch(meter, supply)
@@ -92,7 +102,7 @@ pub fn follow(edit connection: Connection, meter: Name, lead: Lead) {
     }
 
     now = calendar.now()
-    connection.send(protocol.format_news(feed.update(supply.outages(), now), now))
+    connection.send(protocol.format_news(feed.update(supply.outages().widened(margin), now), now))
   }
 }
 

@@ -45,8 +45,8 @@ pub fn handle_connection(edit connection: listener.Connection, tokens: access.To
     last protocol.parse returned asked and asked == :change(command)
   }
 
-  claim before subscriber.follow(_, meter, lead) {
-    last protocol.parse returned asked and asked == :subscribe(meter, lead)
+  claim before subscriber.follow(_, meter, lead, margin) {
+    last protocol.parse returned asked and asked == :subscribe(meter, lead, margin)
   }
 
   // Except on a feed, all that's sent in answer to a command is the reply from running it.
@@ -64,7 +64,7 @@ pub fn handle_connection(edit connection: listener.Connection, tokens: access.To
   }
 
   // Without a seat, nobody gets a feed, and only staff stay for a second request.
-  claim before subscriber.follow(_, _, _) { seats.hold returned _ }
+  claim before subscriber.follow(_, _, _, _) { seats.hold returned _ }
   claim before listener.Connection.read_line(_, _) {
     listener.Connection.read_line never called
       or seats.hold returned _
@@ -88,7 +88,7 @@ pub fn handle_connection(edit connection: listener.Connection, tokens: access.To
     }
 
     is_for_staff = caller is not none or request is :sign_in(_, _)
-    if not is_for_staff or request is :subscribe(_, _) { seats.hold(edit seat) }
+    if not is_for_staff or request is :subscribe(_, _, _) { seats.hold(edit seat) }
 
     match request {
       :sign_in(role, token) => {
@@ -99,7 +99,8 @@ pub fn handle_connection(edit connection: listener.Connection, tokens: access.To
         connection.send("OK\n")
       }
       :ping => connection.send("PONG\n")
-      :subscribe(meter, lead) => return subscriber.follow(edit connection, meter, lead)
+      :subscribe(meter, lead, margin) =>
+        return subscriber.follow(edit connection, meter, lead, margin)
       :list_stages => connection.send(list_stages())
       :list_statements =>
         connection.send(protocol.format_statements(database.state().history().entries))
