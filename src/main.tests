@@ -1009,6 +1009,49 @@ test "an outage has begun at its earlier start, and hasn't ended until its later
   })
 }
 
+test "a cut that's cancelled or ended early takes its margin with it" {
+  with_server(() => {
+    load_midday_cuts()
+    wide = "2027-01-07T12:30 2027-01-07T14:40"
+    expect send("m1", "SUBSCRIBE m1 29 10") == "OK 1\n{wide}"
+    announce("2027-01-07T12:40 2027-01-07T14:30 0")
+    wait(2m)
+    expect receive("m1") == "UPDATE 2027-01-07T12:00 1\nREMOVE {wide}"
+
+    // The stage is 0 on both sides of this cut.
+    announce("2027-01-07T00:00 2027-01-08T00:00 0")
+    announce("2027-01-07T12:40 2027-01-07T14:30 2")
+    expect receive("m1") == "UPDATE 2027-01-07T12:02 1\nADD {wide}\nREMIND {wide}"
+
+    set_clock("2027-01-07T13:00")
+    announce("2027-01-07T12:55 2027-01-08T00:00 0")
+    expect receive("m1")
+      == "UPDATE 2027-01-07T13:00 1\nCHANGE {wide} 2027-01-07T12:30 2027-01-07T13:05"
+  })
+}
+
+test "cuts whose margins meet are one outage with one reminder, even once the first is over" {
+  with_server(() => {
+    load_midday_cuts()
+    supply("TABLE soweto 7/12:40-14:30/2 7/14:50-16:00/2")
+    joined = "2027-01-07T12:30 2027-01-07T16:10"
+    expect send("m1", "SUBSCRIBE m1 300 10") == "OK 1\n{joined}\nREMIND {joined}"
+
+    // The margins cover this gap, so the list stays as it was.
+    supply("EXEMPT meter m1 2027-01-07T13:00 2027-01-07T13:20")
+    expect receive("m1") == ""
+
+    set_clock("2027-01-07T14:40")
+    expect send("late", "SUBSCRIBE m1 300 10") == "OK 1\n{joined}"
+    supply("EXEMPT meter m1 2027-01-07T14:50 2027-01-07T14:51")
+    second = "2027-01-07T14:41 2027-01-07T16:10"
+    for client in ["m1", "late"] {
+      expect receive(client)
+        == "UPDATE 2027-01-07T14:40 1\nCHANGE {joined} {second}\nREMIND {second}"
+    }
+  })
+}
+
 test "a bad margin is reported after a bad name or lead, and before an unknown meter" {
   with_server(() => {
     load_midday_cuts()
@@ -1040,11 +1083,14 @@ test "through random commands, every meter has the model's outages and reminders
     set_clock(stamp(now))
     for area in model.areas { supply(expected.load_table(edit rng, area)) }
 
-    leads = [1, 90, 600]
-    var displays = List.filled(3, Display.new()), reminded = List.filled(3, List<Int>())
-    for at, meter in model.meters {
-      supply(expected.place(edit rng, meter))
-      expect send(meter, "SUBSCRIBE {meter} {leads[at]}") == "OK 0"
+    for meter in model.meters { supply(expected.place(edit rng, meter)) }
+
+    // Each has a meter, a lead and a margin. Margins of 45 and 60 often make two outages touch.
+    feeds = [("a", 1, 0), ("b", 90, 0), ("c", 600, 0), ("a", 600, 60), ("b", 29, 1), ("c", 90, 45)]
+    var displays = List.filled(6, Display.new()), reminded = List.filled(6, List<Int>())
+    for at, (meter, lead, margin) in feeds {
+      words = if margin == 0 { "{meter} {lead}" } else { "{meter} {lead} {margin}" }
+      expect send("feed {at}", "SUBSCRIBE {words}") == "OK 0"
     }
 
     for _ in 0..60 {
@@ -1061,13 +1107,13 @@ test "through random commands, every meter has the model's outages and reminders
       }
 
       set_clock(stamp(now))
-      for at, meter in model.meters {
+      for at, (meter, lead, margin) in feeds {
         // The ping makes the broker look at the clock, which has jumped.
-        reminders = displays[at].read(send(meter, "PING"))
-        coming = expected.outages(meter, now)
+        reminders = displays[at].read(send("feed {at}", "PING"))
+        coming = expected.outages(meter, now, margin)
         expect displays[at].outages.filter(((_, end)) => end > stamp(now)) == stamps(coming)
 
-        soon = coming.filter(((start, _)) => now < start <= now + leads[at])
+        soon = coming.filter(((start, _)) => now < start <= now + lead)
         expect reminders == stamps(soon.filter(((start, _)) => not reminded[at].has(start)))
         reminded[at] = soon.map(((start, _)) => start)
       }
@@ -1329,18 +1375,27 @@ test "when several clients act at once, each subscriber ends up with the saved o
     first_lines = send("early", "SUBSCRIBE m1 30")
     requests: List<(Text, Text)> = [
       ("late", "SUBSCRIBE m1 30"),
+      ("wide", "SUBSCRIBE m1 30 45"),
       ("operator", "ANNOUNCE 2027-01-07T12:00 2027-01-09T00:00 4"),
       ("second operator", "ANNOUNCE 2027-01-07T18:00 2027-01-09T00:00 2"),
       ("supplier", "EXEMPT meter m1 2027-01-07T16:00 2027-01-07T17:00"),
     ]
     replies = simulate(only: [], () => tasks.map(requests, ((client, line)) => send(client, line)))
-    expect replies[1..].all(reply => reply == "OK")
+    expect replies[2..].all(reply => reply == "OK")
 
     saved = send("anyone", "OUTAGES m1")
     expect saved == "OK 2\n2027-01-07T17:00 2027-01-07T20:30\n2027-01-07T22:00 2027-01-08T02:30"
       or saved == "OK 2\n2027-01-07T17:00 2027-01-07T18:30\n2027-01-07T22:00 2027-01-08T00:30"
     expect outages_after([first_lines, receive("early")]) == outages_after([saved])
     expect outages_after([replies[0], receive("late")]) == outages_after([saved])
+
+    widened = if saved.ends_with("02:30") {
+      "OK 1\n2027-01-07T16:15 2027-01-08T03:15"
+    } else {
+      "OK 2\n2027-01-07T16:15 2027-01-07T19:15\n2027-01-07T21:15 2027-01-08T01:15"
+    }
+
+    expect outages_after([replies[1], receive("wide")]) == outages_after([widened])
   })
 }
 

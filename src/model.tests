@@ -3,8 +3,12 @@
 import random { Rng }
 
 // Its world is four days around the end of a month, and its times are minutes since they began.
-const dates: List<Text> = ["2027-02-27", "2027-02-28", "2027-03-01", "2027-03-02", "2027-03-03"]
-const days_of_month = [26, 27, 28, 1, 2]  // from the day before the first
+// These two lists start from the day before the first, which a slot or a margin can reach.
+const dates: List<Text> = [
+  "2027-02-26", "2027-02-27", "2027-02-28", "2027-03-01", "2027-03-02", "2027-03-03",
+]
+
+const days_of_month = [26, 27, 28, 1, 2]
 const day_length = 1440
 const world_length = 4 * day_length
 
@@ -33,7 +37,9 @@ fn clock(minute: Int) -> Text {
   "{(minute / 60 % 24).zero_pad(2)}:{(minute % 60).zero_pad(2)}"
 }
 
-pub fn stamp(minute: Int) -> Text { "{dates[minute / day_length]}T{clock(minute)}" }
+pub fn stamp(minute: Int) -> Text {
+  "{dates[minute.floor_div(day_length) + 1]}T{clock(minute.floor_mod(day_length))}"
+}
 
 // ## The rules
 
@@ -59,11 +65,14 @@ fn Model.is_area_dark(self, area: Str, minute: Int) -> Bool {
   is_shed and not @is_exempt("area {area}", minute)
 }
 
-// Each unbroken run of dark minutes that hasn't ended, as its start and end.
-pub fn Model.outages(self, meter: Str, now: Int) -> List<(Int, Int)> {
-  var runs = List<(Int, Int)>(), start = 0
-  for minute in 0..=world_length {
-    if @is_dark(meter, minute) { continue }
+// Each unbroken run of minutes that are dark, or within the margin of a dark one, as its start and
+// end. Those that have ended are left out.
+pub fn Model.outages(self, meter: Str, now: Int, margin: Int = 0) -> List<(Int, Int)> {
+  darkness = List.filled_by(world_length, minute => @is_dark(meter, minute))
+  var runs = List<(Int, Int)>(), start = -margin
+  for minute in -margin..=world_length + margin {
+    nearby = darkness[max(minute - margin, 0)..min(minute + margin + 1, world_length)]
+    if nearby.has(true) { continue }
     if start < minute and now < minute { runs.push((start, minute)) }
     start = minute + 1
   }
