@@ -165,6 +165,17 @@ def check_preview(operator, supplier, outages):
         ]
 
 
+def check_margins():
+    """The widest margin joins all of the outages of "comb", and a narrow one joins none."""
+    apart = [span(at * 30 + (1 if at < 2000 else -4), at * 30 + 24) for at in range(88 * 48)]
+    for margin, outages in [(4, apart), (60, [span(-55, 88 * DAY + 50)])]:
+        meter = Client()
+        with timed(f"the most outages, with a margin of {margin}"):
+            meter.send(f"SUBSCRIBE comb 30 {margin}")
+            assert meter.listing("OK") == outages
+        meter.close()
+
+
 def check_second_broker():
     """It can't start on the first one's port or folder, or without tokens."""
     for folder, settings, code in [("other", SETTINGS, 1), (FOLDER, SETTINGS, 3), ("other", {}, 2)]:
@@ -256,6 +267,7 @@ def main():
         with timed("the most work for one meter"):
             dark.send("SUBSCRIBE dark 30")
             assert len(dark.listing("OK")) == 2000
+        check_margins()
 
         operator = Client("operator")
         operator.send("STATEMENTS")
