@@ -6,9 +6,18 @@ import ./calendar { Minute }
 import ./feed { Feed, Lead }
 import ./names { Name }
 import ./protocol
-import ./spans { Margin, Spans }
+import ./spans { covers, Margin, Spans }
 import ./state { database, State }
 import ./supply { Supply }
+
+// Whether, from now on, the list shows the power as off in every cut and within the margin of one.
+spec fn is_safe(listed: Spans, cuts: Spans, margin: Margin, now: Minute) -> Bool {
+  every minute in now..calendar.last_minute {
+    every dark in minute - margin..=minute + margin {
+      if covers(cuts.list, dark) { covers(listed.list, minute) }
+    }
+  }
+}
 
 // Returns when the connection should be closed.
 pub fn follow(edit connection: Connection, meter: Name, lead: Lead, margin: Margin) {
@@ -76,6 +85,20 @@ pub fn follow(edit connection: Connection, meter: Name, lead: Lead, margin: Marg
       and checked.is_up_to_date(outages, time)
   }
 
+  // Neither the first list, nor the one that the meter is left with, shows the power as on too
+  // close to a cut.
+  claim before protocol.format_outages(listed) {
+    last calendar.now returned time
+      and last Supply.outages returned cuts
+      and is_safe(listed, cuts, margin, time)
+  }
+
+  claim before read_line_during(_, time, _) {
+    last Supply.outages returned cuts
+      and last Feed.is_due(checked, _) returned _
+      and is_safe(checked.told, cuts, margin, time)
+  }
+
   var supply =
     database.state().supply(meter) else return connection.send(protocol.format_rejection(:meter))
   var feed = Feed.new(lead, supply.outages().widened(margin), calendar.now())
@@ -84,6 +107,7 @@ pub fn follow(edit connection: Connection, meter: Name, lead: Lead, margin: Marg
   loop {
     invariant last Supply.outages returned cuts
       and last Spans.widened(cuts, _) returned outages
+      and is_safe(outages, cuts, margin, 0)
       and every time: Minute { feed.is_due(time) or feed.is_up_to_date(outages, time) }
 
     news = watch(meter, supply)
