@@ -33,3 +33,43 @@ Five slips were planted in a copy, one at a time. Each left all 165 claims prove
 - Running a request just once.
 - Remembering a withdrawn statement by its name. The claims share `Entry.name` with the code.
 - Answering `OUTAGES` for the meter that was named.
+
+## 2027-01-08, again, at 1aa1320
+**One bug was found.** This review looked where the one above didn't.
+
+### The bug: strangers who don't read their replies can stop a cancellation
+**Input.** Start the built broker with `STET_MEMORY=256M`, which gives it 2,048 connections. This was on 8 January.
+1. Staff send `TABLE a` with the slots `06:00-08:30/1`, `14:00-16:30/2` and `22:00-00:30/3` on every day, `METER m a` and `ANNOUNCE 2027-01-09T00:00 2027-01-18T00:00 4`. The operator stays connected.
+2. Twenty meters send `SUBSCRIBE m 30`, and read their lists.
+3. A local client with no token opens 2,000 connections, 4 ms apart. On each it sends `OUTAGES m` 1,000 times in one write (10 KB), and reads nothing.
+4. Two seconds later, the operator sends `ANNOUNCE 2027-01-10T00:00 2027-01-11T00:00 0`.
+
+**The right answer** is `OK`, and an update to each meter. Rule 8 in NOTES.md leaves room for staff however many other clients stay connected, and README.md says that a full broker can still be told of a cancellation. This one isn't even full. README.md's warning about memory is for feeds at the quotas, and here there's one period and an ordinary table.
+
+**What it did,** in 8 runs of 8:
+- It reset the operator's connection with no reply.
+- It didn't answer the operator's `LOGIN` on new connections for about 50 seconds, until it dropped the crowd for not reading.
+- In 4 of the runs it also reset 16 or 17 of the 20 feeds, which got neither the cancellation nor a `BYE`.
+- Its log said that tasks were being stopped at the memory limit, and that connections held 131 KB or more on average. Each is allowed 64 KB.
+
+**When it happens.** It needs no special socket options. It also happened with `STET_MEMORY=1G` and a crowd of 8,100. With 200 feeds and a crowd of 1,800, the operator got through within a second, but over half of the feeds were reset, in 5 runs of 5. It didn't happen with one `OUTAGES` on each connection, a crowd of 1,500, seven days announced in place of nine, or 24 GB of memory.
+
+### What else was tried
+All but the last ran against the built broker, and none gave a wrong answer.
+- Floods of `PING`, `OUTAGES` and `STATEMENTS` from clients that do read. A signed-in operator's cancellation still reached a feed within 0.1 s.
+- Brokers with 64 to 256 MB that were full of ordinary feeds, with up to 88 days of cuts or 1,800 periods.
+- 14,920 feeds through bulk changes by a supplier, and then a SIGTERM during announcements. Each got `BYE shutdown`.
+- 9,400 of the longest statements, through 25 kills and SIGTERMs. None that was confirmed was lost, and the folder was under 8 MB at each stop.
+- Writes that really failed and then worked again, a `TABLE` that was cut off in mid-line, and a supplier that closed its sending side early.
+- An upgrade from the build at a2aad9b, and going back to it, which is refused with no loss.
+- Changes during a preview of 5,000 of the largest tables, and a meter that moved to an area with an identical table, which then changed.
+- 21 odd lists of tokens, and the log of a 200-period statement and of 3,000 identical announcements.
+- On a simulated clock: a feed with a margin for four days, over the end of a year.
+
+### For the owner to decide
+These were seen too, and are in addition to the eight above. The worst is first.
+
+1. **Suppliers can use up the room that's kept for a cancellation.** With 160 connections, 16 signed in as a supplier and stayed idle, and then 144 meters subscribed. The operator's `LOGIN` got `BYE full` every time. With 15 it got `OK`. Should some of the 16 be for operators alone?
+2. **A cancellation can get `ERR down` once a supplier's data has filled memory.** With 64 MB, that took about 4,500 tables of 12 slots a day. README.md gives no limit on areas or meters.
+3. **At the quotas, running out of memory cuts feeds off with no `BYE`.** README.md says only that the broker "could run out". With 128 MB, 1,008 feeds and 48 slots a day, an 88-day statement got `OK`, and 652 feeds were reset without being told of it.
+4. **A clock that's briefly fast uses up a reminder.** At noon on the 7th, the clock showed 07:40 on the 8th for a minute. A feed with a lead of 30 got its `REMIND` for 08:00 then, 20 hours early, and none at the real 07:30.
