@@ -85,9 +85,14 @@ def command_line(folder):
 
 
 @contextmanager
-def broker(folder=FOLDER, preexec_fn=None):
+def broker(folder=FOLDER, preexec_fn=None, settings=SETTINGS, log=None):
     process = subprocess.Popen(
-        command_line(folder), env=SETTINGS, stdout=subprocess.PIPE, umask=0, preexec_fn=preexec_fn
+        command_line(folder),
+        env=settings,
+        stdout=subprocess.PIPE,
+        stderr=log,
+        umask=0,
+        preexec_fn=preexec_fn,
     )
     try:
         assert process.stdout.readline().startswith(b"listening on")
@@ -292,4 +297,5 @@ def main():
     check_seats()
 
 
-main()
+if __name__ == "__main__":
+    main()
