@@ -5,15 +5,28 @@ PROGRAM is the program, and PORT is a free port.
 """
 import os
 import resource
-import socket
+import shutil
 import time
 from contextlib import contextmanager, suppress
 from pathlib import Path
 
-from load import Client, DAY, PORT, SETTINGS, broker, span, table
+from load import Client, DAY, SETTINGS, TOKENS, broker, span, table
 
 FILES_NEEDED = 4096
 ORDINARY_TABLE = table("a", ["06:00-08:30/1", "14:00-16:30/2", "22:00-00:30/3"])
+SUBSCRIBE = "SUBSCRIBE m 10080 10\n"
+
+# The writes of the nth member of each crowd. Most ask for more replies than the network can hold.
+CROWDS = {
+    "outages": lambda n: ["OUTAGES m\n" * 1000],
+    "stages": lambda n: ["STAGES\n" * 1000],
+    "statements": lambda n: ["STATEMENTS\n" * 1000],
+    "small requests": lambda n: ["PING\nLOGIN\nRETIRE m\nOUTAGES x\n" * 20_000],
+    "suppliers": lambda n: [f"LOGIN supplier {TOKENS['supplier']}\n", "OUTAGES m\n" * 1000],
+    "silent feeds": lambda n: [SUBSCRIBE],
+    "pinging feeds": lambda n: [SUBSCRIBE + "PI", "NG\n" + "PING\n" * 120_000],
+    "feeds that begin behind": lambda n: ["OUTAGES m\n" * (20 + n % 40) + SUBSCRIBE],
+}
 
 
 @contextmanager
@@ -21,6 +34,7 @@ def small_broker(folder, memory):
     with open(f"{folder}.log", "w") as log:
         with broker(folder, settings=SETTINGS | {"STET_MEMORY": memory}, log=log) as process:
             yield process
+    assert "task stopped" not in Path(f"{folder}.log").read_text(), "it ran out of memory"
 
 
 def announce_days(days):
@@ -39,12 +53,10 @@ def open_feeds(days):
     return feeds
 
 
-def send_and_never_read(text):
-    client = socket.create_connection(("127.0.0.1", PORT), timeout=60)
-    client.setblocking(False)
+def send_without_waiting(client, text):
+    client.socket.setblocking(False)
     with suppress(ConnectionError):  # The broker may turn it away.
-        client.send(text.encode())
-    return client
+        client.socket.send(text.encode())
 
 
 @contextmanager
@@ -77,9 +89,45 @@ def check_two_thousand_strangers(days):
         feeds = open_feeds(days)
         crowd = []
         for _ in range(2000):
-            crowd.append(send_and_never_read("OUTAGES m\n" * 1000))
+            crowd.append(Client())
+            send_without_waiting(crowd[-1], "OUTAGES m\n" * 1000)
             time.sleep(0.004)
         time.sleep(2)
+        check_cancellation(operator, feeds)
+        for client in crowd + feeds + [operator]:
+            client.close()
+
+
+def save_longest_lists(folder):
+    """Saves 88 days of cuts in 1,999 periods, and 100 of the longest statements."""
+    with small_broker(folder, "64M"):
+        operator = announce_days(88)
+        for n in range(100):
+            hours = ((n * 200 + at) % 1998 for at in range(200))
+            periods = " ".join(f"{span(at * 60, at * 60 + 60)} {10 + n % 7}" for at in hours)
+            operator.run(f"STATEMENT {n:064} {periods}")
+        operator.close()
+
+
+def wait_until_quiet(process):
+    """Gives the broker up to five seconds to get as far as it can with the crowd's requests."""
+    used = None
+    for _ in range(25):
+        before, used = used, Path(f"/proc/{process.pid}/stat").read_text().split()[13:15]
+        if used == before:
+            return
+        time.sleep(0.2)
+
+
+def check_crowd(saved, name):
+    """The crowd takes every connection that a meter could have, of the 512 that 64 MB gives."""
+    with small_broker(shutil.copytree(saved, name), "64M") as process:
+        feeds, operator = open_feeds(88), Client("operator")
+        crowd = [Client() for _ in range(512 - 16 - len(feeds))]
+        for texts in zip(*map(CROWDS[name], range(len(crowd)))):
+            for client, text in zip(crowd, texts):
+                send_without_waiting(client, text)
+            wait_until_quiet(process)
         check_cancellation(operator, feeds)
         for client in crowd + feeds + [operator]:
             client.close()
@@ -94,6 +142,11 @@ def main():
 
     for days in [9, 88]:
         check_two_thousand_strangers(days)
+
+    save_longest_lists("longest")
+    for name in CROWDS:
+        print(f"a crowd of {name}", flush=True)
+        check_crowd("longest", name)
 
 
 main()
