@@ -1808,6 +1808,21 @@ test "an exemption that goes over the quota leaves nothing behind" {
 
 // ## Connections
 
+test "a client that sends many requests at once gets every reply in order, however late it reads" {
+  count = each(99, 100, 101, 250)
+  with_server(() => {
+    load_tables()
+    periods = List.filled_by(count, at => "{stamp(at)} {stamp(at + 1)} {1 + at % 16}")
+    for at, part in periods.chunks(200).list() { operate("STATEMENT s{at} {part.join(" ")}") }
+
+    requests = "STAGES\nPING\nOUTAGES m1\nOUTAGES\n".repeat(50)
+    replies = "OK {count}\n{periods.join("\n")}\nPONG\nOK 0\nERR args\n".repeat(50)
+    _ = write_bytes_until("eager", requests, 0s, _ => true)
+    wait(30s)
+    expect receive("eager") == replies.trim_end()
+  })
+}
+
 test "a connection that isn't a feed is closed after five silent minutes" {
   with_server(() => {
     for client in ["silent", "pinging"] { expect send(client, "PING") == "PONG" }

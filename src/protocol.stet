@@ -132,11 +132,7 @@ fn parse_slot(word: Str) -> (time.Day, Slot)? {
 
 pub fn format_rejection(reason: Rejection) -> Text { "ERR {reason.name}\n" }
 
-pub fn format_periods(periods: [Period]) -> Text {
-  var text = "OK {periods.size}\n"
-  for period in periods { text.add("{period.span} {period.stage}\n") }
-  text
-}
+pub fn format_period(period: Period) -> Text { "{period.span} {period.stage}\n" }
 
 pub fn format_statements(entries: [Entry]) -> Text {
   lines = entries.filter_map(entry => match entry.kind {

@@ -25,6 +25,11 @@ pub const options: listener.Options = listener.Options {
   memory_per_connection: 64 << 10,  // A feed takes about 34 KB, or 54 KB with 90 days of cuts.
 }
 
+// A client that doesn't read mustn't take more than that. Left to itself, the listener would hold
+// back 64 KB of replies to send them together, and the longest list of stages is larger still.
+const max_unflushed_size = 4 << 10
+const periods_per_write = 100
+
 pub fn handle_connection(edit connection: listener.Connection, tokens: access.Tokens) {
   // A command runs as whoever last signed in on this connection, or as nobody if nobody has.
   claim before commands.run(sender, _) {
@@ -71,16 +76,21 @@ pub fn handle_connection(edit connection: listener.Connection, tokens: access.To
       or access.Tokens.sign_in returned _
   }
 
-  var caller: access.Staff? = none, seat: Seat? = none
+  var caller: access.Staff? = none, seat: Seat? = none, unflushed_size = 0
   loop {
     invariant caller is none or access.Tokens.sign_in returned _
+
+    if unflushed_size >= max_unflushed_size {
+      connection.flush()
+      unflushed_size = 0
+    }
 
     connection.mark_idle()  // A shutdown doesn't wait for a connection that is between requests.
     max_size = if caller is none { protocol.max_line_size } else { protocol.max_staff_line_size }
     line = connection.read_line(max_size)
     request = protocol.parse(line) catch reason {
       if caller is none { seats.hold(edit seat) }
-      connection.send(protocol.format_rejection(reason))
+      send_reply(edit connection, edit unflushed_size, protocol.format_rejection(reason))
 
       // The client may be speaking another protocol, so its later lines mustn't run as commands.
       if reason is :unknown { return }
@@ -90,45 +100,66 @@ pub fn handle_connection(edit connection: listener.Connection, tokens: access.To
     is_for_staff = caller is not none or request is :sign_in(_, _)
     if not is_for_staff or request is :subscribe(_, _, _) { seats.hold(edit seat) }
 
-    match request {
+    reply: Text = match request {
       :sign_in(role, token) => {
         caller = tokens.sign_in(connection.socket, role, token) catch reason {
           return connection.send(protocol.format_rejection(reason))
         }
 
-        connection.send("OK\n")
+        "OK\n"
       }
-      :ping => connection.send("PONG\n")
+      :ping => "PONG\n"
       :subscribe(meter, lead, margin) =>
         return subscriber.follow(edit connection, meter, lead, margin)
-      :list_stages => connection.send(list_stages())
-      :list_statements =>
-        connection.send(protocol.format_statements(database.state().history().entries))
-      :list_outages(meter) => connection.send(list_outages(meter))
+      :list_stages => start_listing_stages(edit connection)
+      :list_statements => protocol.format_statements(database.state().history().entries)
+      :list_outages(meter) => list_outages(meter)
       :change(command) => {
         connection.flush()
-        connection.send(reply_to_command(caller, command))
+        reply_to_command(caller, command)
       }
       :preview(command) => {
         connection.flush()
-        connection.send(reply_to_preview(caller, command))
+        reply_to_preview(caller, command)
       }
     }
+
+    send_reply(edit connection, edit unflushed_size, reply)
   }
 }
 
-fn list_stages() -> Text {
-  // It lists just the saved periods that haven't ended.
-  claim before protocol.format_periods(listed) {
-    last saved_state.Database<State>.state returned saved
-      and last calendar.now returned time
-      and every period: Period {
-        listed.has(period) == (saved.stages.periods.has(period) and period.span.end > time)
-      }
+fn send_reply(edit connection: listener.Connection, edit unflushed_size: Int, reply: Str) {
+  connection.send(reply)
+  unflushed_size += reply.size
+}
+
+// Sends a long list a piece at a time. Returns the last piece, which it doesn't send.
+fn start_listing_stages(edit connection: listener.Connection) -> Text {
+  periods = coming_periods().map(period => period.packed())
+  var piece = "OK {periods.size}\n"
+  for at, period in periods {
+    if at > 0 and at % periods_per_write == 0 {
+      connection.send(piece)
+      connection.flush()
+      piece.clear()
+    }
+
+    piece.add(protocol.format_period(period.unpacked()))
   }
 
+  piece
+}
+
+fn coming_periods() -> List<Period> {
+  // They're just the saved periods that haven't ended.
+  claim last saved_state.Database<State>.state returned saved
+    and last calendar.now returned time
+    and every period: Period {
+      result.has(period) == (saved.stages.periods.has(period) and period.span.end > time)
+    }
+
   now = calendar.now()
-  protocol.format_periods(database.state().stages.periods.filter(period => period.span.end > now))
+  database.state().stages.periods.filter(period => period.span.end > now)
 }
 
 fn list_outages(meter: Name) -> Text {
