@@ -1855,6 +1855,33 @@ test "a line that's unfinished after 30 seconds closes the connection, even a fe
   })
 }
 
+test "a feed has 30 seconds and 512 bytes for each line, however the line is split" {
+  with_server(() => {
+    load_tables()
+    expect send("m1", "SUBSCRIBE m1 30") == "OK 0"
+    expect write_bytes("m1", "PING".pad_end(500), 20s).bytes() == ""
+    expect write_bytes("m1", "{" ".repeat(12)}\r\nP", 1s).bytes() == "PONG\n"
+    expect write_bytes("m1", "I", 20s).bytes() == ""
+    (rest, goodbye) = each(
+      ("NG", "BYE idle\n"),
+      ("NG".pad_end(511), "BYE too_long\n"),
+      ("{"NG".pad_end(511)}\n", "BYE too_long\n"),
+    )
+    expect write_bytes("m1", rest, 11s).bytes() == goodbye
+  })
+}
+
+test "a ping that was finished in time is answered, though its feed was behind for longer" {
+  with_server(() => {
+    load_busy_table()
+    expect write_bytes("stalled", "SUBSCRIBE m1 1\nPI", 1s).bytes() == "OK 0\n"
+    announce("2027-01-07T12:00 2027-04-07T00:00 1")
+    _ = write_bytes_until("stalled", "NG\n", 0s, _ => true)
+    wait(40s)
+    expect receive("stalled").ends_with("PONG")
+  })
+}
+
 test "a line that's too long closes the connection, before or after subscribing" {
   with_server(() => {
     load_tables()

@@ -10,6 +10,12 @@ import ./spans { covers, Margin, Spans }
 import ./state { database, State }
 import ./supply { Supply }
 
+// How long a client may take over one line.
+pub const line_timeout = 30s
+
+// The part of a line that has arrived, and when the rest has to.
+data Unfinished { bytes: List<u8>, deadline: MonotonicTime }
+
 // Whether, from now on, the list shows the power as off in every cut and within the margin of one.
 spec fn is_safe(listed: Spans, cuts: Spans, margin: Margin, now: Minute) -> Bool {
   every minute in now..calendar.last_minute {
@@ -77,7 +83,7 @@ pub fn follow(edit connection: Connection, meter: Name, lead: Lead, margin: Marg
   }
 
   // It never waits while it owes the meter a change or a reminder about those outages.
-  claim before read_line_during(_, time, _) {
+  claim before read_line_during(_, _, time, _) {
     last calendar.now returned time
       and last Supply.outages returned cuts
       and last Spans.widened(cuts, _) returned outages
@@ -93,7 +99,7 @@ pub fn follow(edit connection: Connection, meter: Name, lead: Lead, margin: Marg
       and is_safe(listed, cuts, margin, time)
   }
 
-  claim before read_line_during(_, time, _) {
+  claim before read_line_during(_, _, time, _) {
     last Supply.outages returned cuts
       and last Feed.is_due(checked, _) returned _
       and is_safe(checked.told, cuts, margin, time)
@@ -104,6 +110,7 @@ pub fn follow(edit connection: Connection, meter: Name, lead: Lead, margin: Marg
   var feed = Feed.new(lead, supply.outages().widened(margin), calendar.now())
   connection.send(protocol.format_outages(feed.told))
 
+  var unfinished: Unfinished? = none
   loop {
     invariant last Supply.outages returned cuts
       and last Spans.widened(cuts, _) returned outages
@@ -114,7 +121,7 @@ pub fn follow(edit connection: Connection, meter: Name, lead: Lead, margin: Marg
     loop {
       minute = calendar.now()
       if news.is_due() or feed.is_due(minute) { break }
-      line = read_line_during(edit connection, minute, news) else continue
+      line = read_line_during(edit connection, edit unfinished, minute, news) else continue
       if not protocol.is_ping(line) { return connection.send(protocol.format_rejection(:unknown)) }
       connection.send("PONG\n")
     }
@@ -138,24 +145,43 @@ fn watch(meter: Name, seen: Supply) -> Watch {
   }
 }
 
-// Returns none if there's news, or `minute` is over, before a whole line has arrived.
-fn read_line_during(edit connection: Connection, minute: Minute, news: Watch) -> List<u8>? {
+// Returns none if there's news, or `minute` is over, before a whole line has arrived. The listener
+// could wait for the rest of a line, but would then take in 64 KB from a client that doesn't read.
+fn read_line_during(
+  edit connection: Connection,
+  edit unfinished: Unfinished?,
+  minute: Minute,
+  news: Watch,
+) -> List<u8>? {
   // Nothing is held back during the wait, which is for no longer than the rest of the minute.
-  claim before Connection.wait_for_more_input_or(_, _, limit, _) {
+  claim before Connection.wait_for_input_or(_, _, limit, _) {
     Connection.flush returned _
       and last Clock.now returned moment
-      and last calendar.time_left_in(minute, moment) returned limit
+      and last calendar.time_left_in(minute, moment) returned left
+      and limit <= left
   }
 
   connection.flush()
   connection.mark_idle()
-  timeout = calendar.time_left_in(minute, Clock.now())
-  if connection.wait_for_more_input_or(news.key, timeout, () => news.is_due()) is not :input {
-    return none
+  time_for_line = unfinished.map(it => max(it.deadline - Clock.monotonic(), 0s)) else forever
+  timeout = min(calendar.time_left_in(minute, Clock.now()), time_for_line)
+  match connection.wait_for_input_or(news.key, timeout, () => news.is_due()) {
+    :input => take_line(edit connection, edit unfinished)
+    :timed_out if timeout == time_for_line => fail EndReason.idle
+    :timed_out | :condition_met => none
   }
+}
 
-  // Waiting for the rest of a line here would hold up the feed.
-  if connection.buffered().has('\n') { return connection.read_line(protocol.max_line_size) }
-  if connection.buffered_size() > protocol.max_line_size { fail EndReason.too_long }
+// Doesn't wait, since that would hold up the feed.
+fn take_line(edit connection: Connection, edit unfinished: Unfinished?) -> List<u8>? {
+  var line = unfinished.take()
+    else Unfinished { bytes: [], deadline: Clock.monotonic() + line_timeout }
+  room = protocol.max_line_size - line.bytes.size
+  if connection.buffered().has('\n') { return line.bytes + connection.read_line(room) }
+  if connection.buffered_size() > room { fail EndReason.too_long }
+
+  line.bytes.extend(connection.buffered())
+  connection.skip(connection.buffered_size())
+  unfinished = line
   none
 }

@@ -19,7 +19,7 @@ import ./subscriber
 
 pub const options: listener.Options = listener.Options {
   idle_timeout: 5m,
-  request_read_timeout: 30s,
+  request_read_timeout: subscriber.line_timeout,
   shutdown_timeout: 4s,
   files_per_connection: 0,
   memory_per_connection: 64 << 10,  // A feed takes about 34 KB, or 54 KB with 90 days of cuts.
