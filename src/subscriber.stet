@@ -25,7 +25,6 @@ spec fn is_safe(listed: Spans, cuts: Spans, margin: Margin, now: Minute) -> Bool
   }
 }
 
-// Returns when the connection should be closed.
 pub fn follow(edit connection: Connection, meter: Name, lead: Lead, margin: Margin) {
   // The feed is given this meter's outages, from the latest reading of the store and of the clock.
   claim before Supply.outages(source) {
@@ -52,10 +51,12 @@ pub fn follow(edit connection: Connection, meter: Name, lead: Lead, margin: Marg
     last Spans.widened returned outages and last calendar.now returned time
   }
 
-  // It watches for any change to what those outages came from.
-  claim before watch(watched, seen) { watched == meter and last Supply.outages(seen) returned _ }
+  // It waits on a watch of this meter that's older than its reading, so no change falls between.
+  claim before read_line_during(_, _, _, _) {
+    last watch(meter) returned _
+      and after watch returned _ { saved_state.Database<State>.state called }
+  }
 
-  // What the feed returns is what's written out.
   claim before protocol.format_outages(outages) {
     last Feed.new returned first and outages == first.told
   }
@@ -105,9 +106,14 @@ pub fn follow(edit connection: Connection, meter: Name, lead: Lead, margin: Marg
       and is_safe(checked.told, cuts, margin, time)
   }
 
-  var supply =
-    database.state().supply(meter) else return connection.send(protocol.format_rejection(:meter))
-  var feed = Feed.new(lead, supply.outages().widened(margin), calendar.now())
+  // A supply can be larger than a connection's share of memory, so none is kept during a wait.
+  var news = watch(meter)
+  (serial, first_cuts) = match database.state().supply(meter) {
+    some(supply) => (supply.serial, supply.outages())
+    none => return connection.send(protocol.format_rejection(:meter))
+  }
+
+  var feed = Feed.new(lead, first_cuts.widened(margin), calendar.now())
   connection.send(protocol.format_outages(feed.told))
 
   var unfinished: Unfinished? = none
@@ -117,7 +123,6 @@ pub fn follow(edit connection: Connection, meter: Name, lead: Lead, margin: Marg
       and is_safe(outages, cuts, margin, 0)
       and every time: Minute { feed.is_due(time) or feed.is_up_to_date(outages, time) }
 
-    news = watch(meter, supply)
     loop {
       minute = calendar.now()
       if news.is_due() or feed.is_due(minute) { break }
@@ -126,26 +131,28 @@ pub fn follow(edit connection: Connection, meter: Name, lead: Lead, margin: Marg
       connection.send("PONG\n")
     }
 
-    connection.flush()  // This may wait, so it comes before the outages are read.
-    supply = match database.state().supply(meter) {
-      some(latest) if latest.serial == supply.serial => latest
+    // These two may wait, so they come before the outages are read.
+    connection.flush()
+    news = watch(meter)
+    latest = match database.state().supply(meter) {
+      some(supply) if supply.serial == serial => supply.outages()
       else => return connection.send("BYE retired\n")
     }
 
     now = calendar.now()
-    connection.send(protocol.format_news(feed.update(supply.outages().widened(margin), now), now))
+    connection.send(protocol.format_news(feed.update(latest.widened(margin), now), now))
   }
 }
 
-// A change to another area or meter doesn't wake this subscriber.
-fn watch(meter: Name, seen: Supply) -> Watch {
-  database.watch(state => state.supply(meter) != seen) catch e {
+// It's due once anything that the meter's supply is read from has been saved again. A change to
+// another area or meter doesn't wake this subscriber.
+fn watch(meter: Name) -> Watch {
+  database.watch(state => state.supply(meter) is none) catch e {
     Log.line("can't watch a meter: {e}")
     fail EndReason.aborted
   }
 }
 
-// Returns none if there's news, or `minute` is over, before a whole line has arrived. The listener
 // could wait for the rest of a line, but would then take in 64 KB from a client that doesn't read.
 fn read_line_during(
   edit connection: Connection,
