@@ -13,6 +13,7 @@ import ./commands
 import ./seats { Room, Seats }
 import ./state { database }
 import ./talk
+import ./turns { Turns }
 
 // Every change goes through commands.run, which checks who is asking. The other exceptions are two
 // ways to read, and the store's own upkeep.
@@ -48,7 +49,7 @@ fn main() {
   tokens = access.tokens_from_env()
   folder: Path = options.data?.path() else "data"
   room = Room.new(talk.options.effective_max_connections())
-  with saved_state.Store = database.open_in(folder), Seats = room {
+  with saved_state.Store = database.open_in(folder), Seats = room, Turns = turns.new() {
     database.upkeep().run(() => run_listener(options.listen, tokens))
   }
 }

@@ -9,6 +9,7 @@ import ./protocol
 import ./spans { covers, Margin, Spans }
 import ./state { database, State }
 import ./supply { Supply }
+import ./turns
 
 // How long a client may take over one line.
 pub const line_timeout = 30s
@@ -25,6 +26,7 @@ spec fn is_safe(listed: Spans, cuts: Spans, margin: Margin, now: Minute) -> Bool
   }
 }
 
+// Returns when the connection should be closed.
 pub fn follow(edit connection: Connection, meter: Name, lead: Lead, margin: Margin) {
   // The feed is given this meter's outages, from the latest reading of the store and of the clock.
   claim before Supply.outages(source) {
@@ -57,6 +59,7 @@ pub fn follow(edit connection: Connection, meter: Name, lead: Lead, margin: Marg
       and after watch returned _ { saved_state.Database<State>.state called }
   }
 
+  // What the feed returns is what's written out.
   claim before protocol.format_outages(outages) {
     last Feed.new returned first and outages == first.told
   }
@@ -129,6 +132,7 @@ pub fn follow(edit connection: Connection, meter: Name, lead: Lead, margin: Marg
       line = read_line_during(edit connection, edit unfinished, minute, news) else continue
       if not protocol.is_ping(line) { return connection.send(protocol.format_rejection(:unknown)) }
       connection.send("PONG\n")
+      if connection.buffered_size() > 0 { turns.wait() }
     }
 
     // These two may wait, so they come before the outages are read.
@@ -153,6 +157,7 @@ fn watch(meter: Name) -> Watch {
   }
 }
 
+// Returns none if there's news, or `minute` is over, before a whole line has arrived. The listener
 // could wait for the rest of a line, but would then take in 64 KB from a client that doesn't read.
 fn read_line_during(
   edit connection: Connection,

@@ -16,13 +16,15 @@ import ./spans { Span }
 import ./stages { Period }
 import ./state { database, State }
 import ./subscriber
+import ./turns
 
 pub const options: listener.Options = listener.Options {
   idle_timeout: 5m,
   request_read_timeout: subscriber.line_timeout,
   shutdown_timeout: 4s,
+  queues_new_callers: false,  // One that's waiting to begin would be using the room for staff.
   files_per_connection: 0,
-  memory_per_connection: 64 << 10,  // A feed takes about 34 KB, or 54 KB with 90 days of cuts.
+  memory_per_connection: 64 << 10,  // README.md says what that's enough for.
 }
 
 // A client that doesn't read mustn't take more than that. Left to itself, the listener would hold
@@ -83,6 +85,7 @@ pub fn handle_connection(edit connection: listener.Connection, tokens: access.To
     if unflushed_size >= max_unflushed_size {
       connection.flush()
       unflushed_size = 0
+      if caller?.role != :operator { turns.wait() }
     }
 
     connection.mark_idle()  // A shutdown doesn't wait for a connection that is between requests.

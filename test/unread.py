@@ -110,9 +110,9 @@ def save_longest_lists(folder):
 
 
 def wait_until_quiet(process):
-    """Gives the broker up to five seconds to get as far as it can with the crowd's requests."""
+    """Gives the broker up to three seconds to get as far as it can with the crowd's requests."""
     used = None
-    for _ in range(25):
+    for _ in range(15):
         before, used = used, Path(f"/proc/{process.pid}/stat").read_text().split()[13:15]
         if used == before:
             return
@@ -133,6 +133,20 @@ def check_crowd(saved, name):
             client.close()
 
 
+def check_rush(saved, name):
+    """More clients come at once than the broker has room for, and each sends all that it has."""
+    with small_broker(shutil.copytree(saved, f"rush of {name}"), "64M") as process:
+        feeds, operator = open_feeds(88), Client("operator")
+        crowd = []
+        for n in range(600):
+            crowd.append(Client())
+            send_without_waiting(crowd[-1], "".join(CROWDS[name](n)))
+        wait_until_quiet(process)
+        check_cancellation(operator, feeds)
+        for client in crowd + feeds + [operator]:
+            client.close()
+
+
 def main():
     _, most_files = resource.getrlimit(resource.RLIMIT_NOFILE)
     if most_files < FILES_NEEDED:
@@ -147,6 +161,7 @@ def main():
     for name in CROWDS:
         print(f"a crowd of {name}", flush=True)
         check_crowd("longest", name)
+    check_rush("longest", "pinging feeds")
 
 
 main()
