@@ -19,6 +19,7 @@ None.
 13. A preview or a retry changes nothing.
 14. My feed's list never shows the power as on during one of my cuts, or within my margin of one.
 15. One feed's margin changes nothing that any other connection is told.
+16. Neither suppliers nor clients that don't read can keep an operator's cancellation from my feed, within README.md's limits.
 
 ## Other rules
 - Anyone may follow a meter by name, and so can work out its exemptions.
