@@ -1030,6 +1030,53 @@ test "a cut that's cancelled or ended early takes its margin with it" {
   })
 }
 
+// Meter m1 has a cut from 11:00 to 13:30, and two feeds, of which "wide" has a margin of 10.
+fn follow_thursday(now: Str) {
+  set_clock(now)
+  supply("TABLE soweto 7/11:00-13:30/1")
+  supply("METER m1 soweto")
+  operate("STATEMENT thu 2027-01-07T00:00 2027-01-08T00:00 1")
+  expect send("wide", "SUBSCRIBE m1 30 10") == "OK 1\n2027-01-07T10:50 2027-01-07T13:40"
+  _ = send("plain", "SUBSCRIBE m1 30")
+}
+
+test "a cut that's called off while it's under way leaves its margin, on an open feed" {
+  (staff, cancellation) = each(
+    ("operator", "WITHDRAW thu"),
+    ("operator", "ANNOUNCE 2027-01-07T00:00 2027-01-08T00:00 0"),
+    ("supplier", "EXEMPT meter m1 2027-01-07T00:00 2027-01-08T00:00"),
+    ("supplier", "TABLE soweto"),
+  )
+  with_server(() => {
+    follow_thursday("2027-01-07T12:00")
+    expect send(staff, cancellation) == "OK"
+    expect receive("wide") == """
+      UPDATE 2027-01-07T12:00 1
+      CHANGE 2027-01-07T10:50 2027-01-07T13:40 2027-01-07T10:50 2027-01-07T12:10
+      """
+    expect receive("plain") == "UPDATE 2027-01-07T12:00 1\nREMOVE 2027-01-07T11:00 2027-01-07T13:30"
+    expect send("anyone", "OUTAGES m1") == "OK 0" and send("new", "SUBSCRIBE m1 30 10") == "OK 0"
+
+    set_clock("2027-01-07T12:05")
+    announce("2027-01-09T00:00 2027-01-10T00:00 2")
+    wait(6m)
+    expect receive("wide") == ""
+  })
+}
+
+test "a cut that's called off goes whole if no minute of it has passed, and stays if all have" {
+  (now, news) = each(
+    ("2027-01-07T10:55", "UPDATE 2027-01-07T10:55 1\nREMOVE 2027-01-07T10:50 2027-01-07T13:40"),
+    ("2027-01-07T11:00", "UPDATE 2027-01-07T11:00 1\nREMOVE 2027-01-07T10:50 2027-01-07T13:40"),
+    ("2027-01-07T13:35", ""),
+  )
+  with_server(() => {
+    follow_thursday(now)
+    operate("WITHDRAW thu")
+    expect receive("wide") == news
+  })
+}
+
 test "cuts whose margins meet are one outage with one reminder, even once the first is over" {
   with_server(() => {
     load_midday_cuts()
