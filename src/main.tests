@@ -7,7 +7,7 @@ import server/scenarios {
   checkpoint, close, count_writes_containing, move_clock, power_loss, run_command, send_sigterm,
   set_disk_fault, start, wait, write_bytes, write_bytes_until,
 }
-import ./model { Display, Model, stamp }
+import ./model { Display, Model, Outlook, stamp }
 
 with scenarios
 
@@ -1135,6 +1135,7 @@ test "through random commands, every meter has the model's outages and reminders
     // Each has a meter, a lead and a margin. Margins of 45 and 60 often make two outages touch.
     feeds = [("a", 1, 0), ("b", 90, 0), ("c", 600, 0), ("a", 600, 60), ("b", 29, 1), ("c", 90, 45)]
     var displays = List.filled(6, Display.new()), reminded = List.filled(6, List<Int>())
+    var outlooks = feeds.map(((meter, _, margin)) => Outlook.new(meter, margin))
     for at, (meter, lead, margin) in feeds {
       words = if margin == 0 { "{meter} {lead}" } else { "{meter} {lead} {margin}" }
       expect send("feed {at}", "SUBSCRIBE {words}") == "OK 0"
@@ -1154,10 +1155,11 @@ test "through random commands, every meter has the model's outages and reminders
       }
 
       set_clock(stamp(now))
-      for at, (meter, lead, margin) in feeds {
+      for at, (_, lead, _) in feeds {
         // The ping makes the broker look at the clock, which has jumped.
         reminders = displays[at].read(send("feed {at}", "PING"))
-        coming = expected.outages(meter, now, margin)
+        outlooks[at].follow(expected, now)
+        coming = outlooks[at].outages(now)
         expect displays[at].outages.filter(((_, end)) => end > stamp(now)) == stamps(coming)
 
         soon = coming.filter(((start, _)) => now < start <= now + lead)

@@ -65,10 +65,30 @@ fn Model.is_area_dark(self, area: Str, minute: Int) -> Bool {
   is_shed and not @is_exempt("area {area}", minute)
 }
 
+pub fn Model.outages(self, meter: Str, now: Int) -> List<(Int, Int)> {
+  runs_of(List.filled_by(world_length, minute => @is_dark(meter, minute)), now, 0)
+}
+
+// The minutes that one open feed takes to be dark.
+pub type Outlook { meter: Text, margin: Int, darkness: List<Bool> }
+
+pub fn Outlook.new(meter: Str, margin: Int) -> Outlook {
+  Outlook { meter, margin, darkness: List.filled(world_length, false) }
+}
+
+// If the feed has a margin, no change takes away a minute that has passed.
+pub fn Outlook.follow(edit self, model: Model, now: Int) {
+  for minute in 0..world_length {
+    stays = @margin > 0 and minute < now and @darkness[minute]
+    @darkness[minute] = stays or model.is_dark(@meter, minute)
+  }
+}
+
+pub fn Outlook.outages(self, now: Int) -> List<(Int, Int)> { runs_of(@darkness, now, @margin) }
+
 // Each unbroken run of minutes that are dark, or within the margin of a dark one, as its start and
 // end. Those that have ended are left out.
-pub fn Model.outages(self, meter: Str, now: Int, margin: Int = 0) -> List<(Int, Int)> {
-  darkness = List.filled_by(world_length, minute => @is_dark(meter, minute))
+fn runs_of(darkness: [Bool], now: Int, margin: Int) -> List<(Int, Int)> {
   var runs = List<(Int, Int)>(), start = -margin
   for minute in -margin..=world_length + margin {
     nearby = darkness[max(minute - margin, 0)..min(minute + margin + 1, world_length)]
