@@ -5,7 +5,7 @@ None.
 
 ## Rules that must always hold
 1. Each minute is governed by the newest announcement that covers it and hasn't been withdrawn.
-2. My outages are exactly the minutes when my area's table cuts power at the stage in force, less my exemptions. A feed adds its margin before and after each, and nothing more.
+2. My outages are exactly the minutes when my area's table cuts power at the stage in force, less my exemptions. A feed with a margin also keeps the minutes of its cuts that have passed. It adds its margin before and after each, and nothing more.
 3. My outages never overlap or touch, so one that crosses midnight is a single outage.
 4. I'm told every change to my coming outages, and nothing about an outage that stays as it was.
 5. I get one reminder for each cut, at my lead time, and never one for a cut that has been cancelled.
@@ -20,6 +20,7 @@ None.
 14. My feed's list never shows the power as on during one of my cuts, or within my margin of one.
 15. One feed's margin changes nothing that any other connection is told.
 16. Neither suppliers nor clients that don't read can keep an operator's cancellation from my feed, within README.md's limits.
+17. While my feed stays open, it never shows the power as on within my margin of a cut that it has been through, even one that's since been called off.
 
 ## Other rules
 - Anyone may follow a meter by name, and so can work out its exemptions.
@@ -34,9 +35,9 @@ None.
 - A preview goes by what's saved when it's asked. It reserves nothing, and can't foresee a disk fault.
 - `STAGES` lists what's left of each announced period, without joining neighbors at the same stage.
 - An outage that's under way is still a coming one, and is listed from its start. If it's cut short so that it's already over, it's removed. One that simply ends causes no message.
-- The start of an outage that's under way may move, even to a time when the power was on. A new table, or a meter's move, applies to the past too.
+- The start of an outage that's under way may move, even to a time when the power was on. A new table, or a meter's move, applies to the past too, though it takes no past minute from an open feed with a margin.
 - Exempt minutes that touch count as one exemption, so an `UNEXEMPT` that splits one can go over the quota.
-- Stages over a week old are forgotten at the next announcement or withdrawal, and exemptions only at their quota. Either can move the start of an outage that has lasted over a week, which is sent as a change.
+- Stages over a week old are forgotten at the next announcement or withdrawal, and exemptions only at their quota. Either can move the start of an outage that has lasted over a week, which is sent as a change, unless the feed has a margin and keeps those minutes.
 - If a fast clock made a statement forget stages too soon, withdrawing it once the clock is right brings them back. What any other request forgot stays forgotten.
 - An outage is changed if it overlaps just one new outage, which overlaps no other old one. Otherwise, as when it's split or joined, it's removed and others are added.
 - A subscriber that falls behind gets one update for several changes. Reminders wait until all earlier lines have been handed to the network, and are worked out then. They aren't acknowledged, so one that was already on its way when its cut was cancelled is followed by the removal.
@@ -48,7 +49,9 @@ None.
 - Any supplier may change any area or meter, and any operator may override any other. Each announcement and withdrawal is logged once, with its operator's name.
 - A meter may have several feeds at once, each with its own lead time and margin.
 - Cuts whose margins overlap or touch are one outage on that feed (rule 3), and so get one reminder. While it's under way, it's listed from the first cut's margin, even if that cut is over.
-- A margin goes with its cut. If a cut that's under way is ended early, the margin follows its new end. If it's cancelled from its start, as a withdrawal may do, no margin is left.
+- A cut that's called off during its first minute has no minute that has passed, so it leaves no margin.
+- A feed with a margin keeps what has passed of its last 500 cuts, even when its meter moves. Older ones go by the saved data, which shows only in the start of an outage that joins more than that.
+- What has passed goes by the clock when the feed works out its update. So a feed that's behind keeps a cancelled cut up to the minute that it catches up, and a clock that's set back takes away the kept minutes that are then still to come.
 - A margin stops at the ends of the calendar, 1970-01-01T00:00 and 9999-12-31T23:59.
 - A client that sends several commands at once has to stay for the replies. Once one can't be sent, the rest aren't run.
 - A connection is allowed 64 KB of memory, whatever its feed takes.

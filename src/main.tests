@@ -1023,10 +1023,11 @@ test "a cut that's cancelled or ended early takes its margin with it" {
     announce("2027-01-07T12:40 2027-01-07T14:30 2")
     expect receive("m1") == "UPDATE 2027-01-07T12:02 1\nADD {wide}\nREMIND {wide}"
 
+    // The minutes from 12:55 have passed, so they stay.
     set_clock("2027-01-07T13:00")
     announce("2027-01-07T12:55 2027-01-08T00:00 0")
     expect receive("m1")
-      == "UPDATE 2027-01-07T13:00 1\nCHANGE {wide} 2027-01-07T12:30 2027-01-07T13:05"
+      == "UPDATE 2027-01-07T13:00 1\nCHANGE {wide} 2027-01-07T12:30 2027-01-07T13:10"
   })
 }
 
@@ -1074,6 +1075,22 @@ test "a cut that's called off goes whole if no minute of it has passed, and stay
     follow_thursday(now)
     operate("WITHDRAW thu")
     expect receive("wide") == news
+  })
+}
+
+test "a fast clock neither leaves a feed with a cancelled cut, nor costs it a margin" {
+  with_server(() => {
+    follow_thursday("2027-01-07T12:00")
+    supply("TABLE soweto 7/16:00-18:30/1")
+    _ = receive("wide")
+
+    set_clock("2027-02-07T12:00")
+    supply("TABLE soweto")
+    set_clock("2027-01-07T12:05")
+    wait(1m)
+    expect receive("wide") == "UPDATE 2027-01-07T12:05 1\nREMOVE 2027-01-07T15:50 2027-01-07T18:40"
+    wait(7h)
+    expect receive("wide") == ""
   })
 }
 

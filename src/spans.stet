@@ -58,13 +58,25 @@ pub fn Spans.not_over(self, now: Minute) -> Spans {
   Spans { list: @list.filter(span => span.end > now) }
 }
 
-// Starts each span earlier and ends it later, and joins those that then overlap or touch.
-pub fn Spans.widened(take self, margin: Margin) -> Spans {
+// The minutes that have passed. A span that's under way is cut short.
+pub fn Spans.before(self, now: Minute) -> Spans {
   claim every minute: Int {
-    covers(result.list, minute) == is_near(old @list, minute, margin)
+    covers(result.list, minute) == (covers(@list, minute) and minute < now)
   }
 
-  claim if margin == 0 { result == old self }
+  claim every span in result.list { span.end <= now }
+
+  begun = @list.filter(span => span.start < now)
+  Spans { list: begun.map(span => Span { start: span.start, end: min(span.end, now) }) }
+}
+
+// Starts each span earlier and ends it later, and joins those that then overlap or touch.
+pub fn Spans.widened(self, margin: Margin) -> Spans {
+  claim every minute: Int {
+    covers(result.list, minute) == is_near(@list, minute, margin)
+  }
+
+  claim if margin == 0 { result == self }
 
   if margin == 0 { return self }
   join(@list.map(span => Span {

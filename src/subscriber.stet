@@ -5,6 +5,7 @@ import server/saved_state { Watch }
 import ./calendar { Minute }
 import ./feed { Feed, Lead }
 import ./names { Name }
+import ./passed
 import ./protocol
 import ./spans { covers, Margin, Spans }
 import ./state { database, State }
@@ -39,10 +40,23 @@ pub fn follow(edit connection: Connection, meter: Name, lead: Lead, margin: Marg
       or (last Supply.outages(earlier) returned _ and earlier.serial == source.serial)
   }
 
-  // Each reading is widened by this feed's margin, whole: a cut that's over may still have a
-  // margin.
+  // Each later reading is added to what has passed of the cuts that the feed went by until then.
+  claim before passed.carry_over(earlier, saved, given_margin, time) {
+    given_margin == margin
+      and last Spans.widened(earlier, _) returned _
+      and last Supply.outages returned saved
+      and last calendar.now returned time
+  }
+
+  // Those cuts are widened by this feed's margin, whole: a cut that's over may still have a margin.
   claim before Spans.widened(cuts, given_margin) {
-    given_margin == margin and last Supply.outages returned cuts
+    given_margin == margin
+      and if Feed.new never called {
+        last Supply.outages returned cuts
+      } else {
+        last passed.carry_over returned cuts
+          and after Supply.outages returned _ { passed.carry_over called }
+      }
   }
 
   claim before Feed.new(given_lead, outages, time) {
@@ -89,8 +103,7 @@ pub fn follow(edit connection: Connection, meter: Name, lead: Lead, margin: Marg
   // It never waits while it owes the meter a change or a reminder about those outages.
   claim before read_line_during(_, _, time, _) {
     last calendar.now returned time
-      and last Supply.outages returned cuts
-      and last Spans.widened(cuts, _) returned outages
+      and last Spans.widened returned outages
       and last Feed.is_due(checked, _) returned _
       and checked.is_up_to_date(outages, time)
   }
@@ -109,6 +122,18 @@ pub fn follow(edit connection: Connection, meter: Name, lead: Lead, margin: Marg
       and is_safe(checked.told, cuts, margin, time)
   }
 
+  // Nor does an update, after a cut that the feed has been through, even one that's been called
+  // off.
+  claim before Feed.update(_, outages, time) {
+    last passed.carry_over(earlier, _, _, _) returned _ and every dark in time - margin..time {
+      if covers(earlier.list, dark) {
+        every minute in time..min(dark + margin + 1, calendar.last_minute) {
+          covers(outages.list, minute)
+        }
+      }
+    }
+  }
+
   // A supply can be larger than a connection's share of memory, so none is kept during a wait.
   var news = watch(meter)
   (serial, first_cuts) = match database.state().supply(meter) {
@@ -116,13 +141,15 @@ pub fn follow(edit connection: Connection, meter: Name, lead: Lead, margin: Marg
     none => return connection.send(protocol.format_rejection(:meter))
   }
 
-  var feed = Feed.new(lead, first_cuts.widened(margin), calendar.now())
+  var known = first_cuts
+  var feed = Feed.new(lead, known.widened(margin), calendar.now())
   connection.send(protocol.format_outages(feed.told))
 
   var unfinished: Unfinished? = none
   loop {
     invariant last Supply.outages returned cuts
-      and last Spans.widened(cuts, _) returned outages
+      and last Spans.widened(narrow, _) returned outages
+      and narrow == known
       and is_safe(outages, cuts, margin, 0)
       and every time: Minute { feed.is_due(time) or feed.is_up_to_date(outages, time) }
 
@@ -138,13 +165,14 @@ pub fn follow(edit connection: Connection, meter: Name, lead: Lead, margin: Marg
     // These two may wait, so they come before the outages are read.
     connection.flush()
     news = watch(meter)
-    latest = match database.state().supply(meter) {
-      some(supply) if supply.serial == serial => supply.outages()
+    now = calendar.now()
+    known = match database.state().supply(meter) {
+      some(supply) if supply.serial == serial =>
+        passed.carry_over(known, supply.outages(), margin, now)
       else => return connection.send("BYE retired\n")
     }
 
-    now = calendar.now()
-    connection.send(protocol.format_news(feed.update(latest.widened(margin), now), now))
+    connection.send(protocol.format_news(feed.update(known.widened(margin), now), now))
   }
 }
 
