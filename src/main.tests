@@ -388,6 +388,24 @@ test "a statement that's no longer remembered stays in force, or withdrawn, for 
   })
 }
 
+test "a withdrawal while the clock is fast leaves the other announcements in force" {
+  with_server(() => {
+    supply("TABLE soweto 7/16:00-18:30/1")
+    supply("METER m1 soweto")
+    announce("2027-01-07T16:00 2027-01-09T00:00 1")
+    operate("STATEMENT later 2027-01-20T00:00 2027-01-21T00:00 2")
+    set_clock("2027-02-07T12:00")
+    operate("WITHDRAW later")
+
+    set_clock("2027-01-07T12:05")
+    for _ in 0..2 {
+      expect send("operator", "STAGES") == "OK 1\n2027-01-07T16:00 2027-01-09T00:00 1"
+      expect send("operator", "OUTAGES m1") == "OK 1\n2027-01-07T16:00 2027-01-07T18:30"
+      restart_after_power_loss()
+    }
+  })
+}
+
 // ## Previews
 
 test "a preview counts each area's minutes from the current one on, in byte order of name" {
