@@ -4,12 +4,12 @@ import server/saved_state
 import server/store
 import ./access { Role, Staff }
 import ./calendar { Minute }
-import ./history { is_recent }
+import ./history { is_recent, last_stage }
 import ./names { Name }
 import ./preview { Impact }
 import ./rotation { Rotation }
 import ./spans { Span }
-import ./stages { Period, Stage }
+import ./stages { ActiveStage, Period, reaches, Stage }
 import ./state { database, same_stage_same_cuts, State, Subject }
 
 pub type Command =
@@ -145,6 +145,23 @@ pub fn apply(edit state: State, command: Command, now: Minute) -> Bool {
             and (old state).history().statement(name) is some(sent)
             and sent.stage_at(minute) is none {
           state.is_cut(meter, minute) == (old state).is_cut(meter, minute)
+        }
+      }
+    }
+  }
+
+  // Whatever the clock says, a withdrawal below the quota takes no stage from a minute that its
+  // statement didn't cover.
+  claim if succeeds
+      and command is :withdraw(name)
+      and (old state).follows_history()
+      and (old state).history().statement(name) is some(sent)
+      and (old state).history().periods_without(name) <= 2_000 {
+    every minute: Int {
+      every level: ActiveStage {
+        if last_stage(sent.periods, minute) is none
+            and reaches((old state).stages.periods, minute, level) {
+          reaches(state.stages.periods, minute, level)
         }
       }
     }

@@ -113,6 +113,13 @@ pub spec fn History.reaches_without(self, name: Name, minute: Int, level: Int) -
   reaches_with(newest_stage(others, minute), @base, minute, level)
 }
 
+// How many periods would be in force, were that statement withdrawn and nothing more forgotten.
+pub spec fn History.periods_without(self, name: Name) -> Int {
+  var rest = copy self
+  _ = rest.withdraw(name) catch _ { false }
+  rest.replay().periods.size
+}
+
 // Whether the history accounts for those stages, and has no two statements of one name.
 pub spec fn History.leads_to(self, stages: Stages) -> Bool {
   @has_distinct_names() and every minute: Int {
