@@ -21,6 +21,7 @@ None.
 15. One feed's margin changes nothing that any other connection is told.
 16. Neither suppliers nor clients that don't read can keep an operator's cancellation from my feed, within README.md's limits.
 17. While my feed stays open, it never shows the power as on within my margin of a cut that it has been through, even one that's since been called off.
+18. Below the quota, a withdrawal takes no stage from a minute that its statement didn't cover, whatever the clock says.
 
 ## Other rules
 - Anyone may follow a meter by name, and so can work out its exemptions.
@@ -37,8 +38,8 @@ None.
 - An outage that's under way is still a coming one, and is listed from its start. If it's cut short so that it's already over, it's removed. One that simply ends causes no message.
 - The start of an outage that's under way may move, even to a time when the power was on. A new table, or a meter's move, applies to the past too, though it takes no past minute from an open feed with a margin.
 - Exempt minutes that touch count as one exemption, so an `UNEXEMPT` that splits one can go over the quota.
-- Stages over a week old are forgotten at the next announcement or withdrawal, and exemptions only at their quota. Either can move the start of an outage that has lasted over a week, which is sent as a change, unless the feed has a margin and keeps those minutes.
-- If a fast clock made a statement forget stages too soon, withdrawing it once the clock is right brings them back. What any other request forgot stays forgotten.
+- Stages over a week old are forgotten at the next announcement, and by a withdrawal only at their quota. Exemptions too are forgotten only at theirs. Either can move the start of an outage that has lasted over a week, which is sent as a change, unless the feed has a margin and keeps those minutes.
+- Withdrawing a statement brings back the old stages that it forgot, as it may have too soon under a fast clock, and they count toward the quota. What any other request forgot stays forgotten.
 - An outage is changed if it overlaps just one new outage, which overlaps no other old one. Otherwise, as when it's split or joined, it's removed and others are added.
 - A subscriber that falls behind gets one update for several changes. Reminders wait until all earlier lines have been handed to the network, and are worked out then. They aren't acknowledged, so one that was already on its way when its cut was cancelled is followed by the removal.
 - A client that takes none of what it's being sent for a minute is dropped, with no `BYE`, even if its meter has been retired. One that leaves a line unfinished for 30 seconds gets `BYE idle`, even on a feed.

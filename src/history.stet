@@ -14,7 +14,7 @@ pub type Kind =
   | plain            // an ANNOUNCE
   | standing(Name)   // a statement
   | withdrawn(Name)  // a statement that has been taken back
-  | withdrawal       // has no periods, and is kept for the old stages that it forgot
+  | withdrawal       // one that forgot old stages to make room, and has no periods
 
 // One accepted change to the stages. Its periods are as they were sent.
 pub data Entry { kind: Kind, time: Minute, periods: List<Period> }
@@ -246,6 +246,20 @@ pub fn History.withdraw(edit self, name: Name) -> Bool {
     }
   }
 
+  // One that it didn't cover loses none, though it may get back one that the statement forgot.
+  claim every minute: Int {
+    every level: ActiveStage {
+      if (old self).has_distinct_names()
+          and (old self).statement(name) is some(sent)
+          and last_stage(sent.periods, minute) is none
+          and (old self).reaches(minute, level) {
+        @reaches(minute, level)
+      }
+    }
+  } by {
+    only_zeros_go(old @entries, @entries, minute)
+  }
+
   at = @entries.find_where(entry => entry.name() == name) else fail Rejection.statement
   if @entries[at].kind is :withdrawn(_) { return false }
   @entries[at].kind = :withdrawn(name)
@@ -263,5 +277,18 @@ proof fn withdrawn_is_unsent(before: [Entry], after: [Entry], name: Name, minute
 
   if before.size > 0 {
     withdrawn_is_unsent(before[..before.size - 1], after[..after.size - 1], name, minute)
+  }
+}
+
+proof fn only_zeros_go(before: [Entry], after: [Entry], minute: Int) {
+  require after.size == before.size
+  claim if (every at, entry in before {
+    after[at].stage_at(minute) == entry.stage_at(minute) or entry.stage_at(minute) == 0
+  }) {
+    newest_stage(after, minute) == newest_stage(before, minute) or newest_stage(before, minute) == 0
+  }
+
+  if before.size > 0 {
+    only_zeros_go(before[..before.size - 1], after[..after.size - 1], minute)
   }
 }

@@ -372,13 +372,16 @@ pub fn State.withdraw(edit self, name: Name, now: Minute) -> Bool {
   }
 
   claim if succeeds { result == stands }
+  claim if stands and (old self).history().periods_without(name) <= 2_000 { succeeds }
 
-  // From a week ago onward, the stages are what they would be had it never been sent.
+  // The stages are what they would be had it never been sent, unless that would leave too many
+  // periods. Then those over a week old are forgotten.
   claim if succeeds and stands and (old self).follows_history() {
     every minute: Int {
       every level: ActiveStage {
+        is_kept = (old self).history().periods_without(name) <= 2_000 or is_recent(minute, now)
         reaches(@stages.periods, minute, level)
-          == (is_recent(minute, now) and (old self).history().reaches_without(name, minute, level))
+          == (is_kept and (old self).history().reaches_without(name, minute, level))
       }
     }
   }
@@ -389,7 +392,15 @@ pub fn State.withdraw(edit self, name: Name, now: Minute) -> Bool {
   var history = @history()
   if not history.withdraw(name) { return false }
   @stages = history.replay()
-  @accept(history, Entry { kind: :withdrawal, time: now, periods: [] })
+
+  // The clock may be wrong, so it decides what to forget only when there's no other way to make
+  // room.
+  if @stages.periods.size <= max_periods {
+    @histories.put(history_key, history)
+  } else {
+    @accept(history, Entry { kind: :withdrawal, time: now, periods: [] })
+  }
+
   true
 }
 

@@ -68,7 +68,7 @@ test "a statement may go over the quota of periods on its way, but not at its en
   expect state.outages() == [span(1, 2_000), span(3_000, 3_001)]
 }
 
-test "a statement and a withdrawal forget week-old stages, and their retries don't" {
+test "a statement forgets week-old stages, and its retry and its withdrawal don't" {
   var state = always_off()
   state.announce(span(0, 30 * minutes_per_day), 1, today)
   later = [Period { span: span(40 * minutes_per_day, 41 * minutes_per_day), stage: 0 }]
@@ -78,7 +78,36 @@ test "a statement and a withdrawal forget week-old stages, and their retries don
 
   expect state.withdraw("s", today + week + 3)
   expect not state.withdraw("s", today + week + 4)
-  expect state.outages() == [span(3, 30 * minutes_per_day)]
+  expect state.outages() == [span(0, 30 * minutes_per_day)]
+}
+
+// Leaves a statement "s" whose withdrawal would leave that many periods, of which the first is from
+// minute 0 to 60, and the rest begin a day later.
+fn hidden_periods(count: Int) -> State {
+  var state = always_off()
+  state.announce(span(0, 60), 1, today)
+  for at in 1_440..1_440 + count - 2 { state.announce(span(at, at + 1), 1, today) }
+  expect state.publish("s", [Period { span: span(1_440, 1_450), stage: 0 }], today)
+  state.announce(span(3_900, 4_000), 1, today)
+  state
+}
+
+test "a withdrawal forgets week-old stages only to get down to 2,000 periods, or else is refused" {
+  var at_quota = hidden_periods(2_000)
+  expect at_quota.withdraw("s", today + 4 * week)
+  expect at_quota.outages() == [span(0, 60), span(1_440, 3_438), span(3_900, 4_000)]
+
+  var over = hidden_periods(2_001), draft = copy over
+  expect draft.withdraw("s", today + week + 59) fails :full
+  expect over.withdraw("s", today + week + 60)
+  expect over.outages() == [span(1_440, 3_439), span(3_900, 4_000)]
+}
+
+test "what a withdrawal forgot to make room stays forgotten" {
+  var state = hidden_periods(2_001)
+  expect state.publish("t", [Period { span: span(5_000, 5_001), stage: 0 }], today)
+  expect state.withdraw("s", today + 4 * week)
+  expect state.withdraw("t", today) and state.outages() == []
 }
 
 test "what a fast clock forgot comes back just when the statement that forgot it is withdrawn" {
@@ -93,12 +122,8 @@ test "what a fast clock forgot comes back just when the statement that forgot it
   expect state.withdraw("a", today) and state.outages() == []
   expect state.withdraw("fast", today) and state.outages() == [span(0, 60)]
 
-  if each(false, true) {
-    expect state.withdraw("b", fast)
-  } else {
-    state.announce(span(2 * week, 3 * week), 0, fast)
-  }
-
+  expect state.withdraw("b", fast) and state.outages() == [span(0, 60)]
+  state.announce(span(2 * week, 3 * week), 0, fast)
   expect state.withdraw("c", today) and state.outages() == []
 }
 
