@@ -17,7 +17,7 @@ SUBSCRIBERS = int(os.environ.get("SUBSCRIBERS", 500))
 TOKENS = {"operator": "operator-0123456789abcdef", "supplier": "supplier-0123456789abcdef"}
 SETTINGS = os.environ | {f"{role.upper()}_TOKENS": f"test:{token}" for role, token in TOKENS.items()}
 FOLDER = "store"
-FEW_FILES = 256  # A broker with this many file descriptors is soon full.
+FEW_FILES = 256  # A broker with this many file descriptors has room for 160 connections.
 DAY = 1440
 
 # What each member of a crowd sends, for each way that a client other than working staff can stay.
@@ -32,6 +32,14 @@ CROWDS = [
     ["RETIRE m"],
     ["LOGIN"],
 ]
+
+# The line that gives a connection each role.
+ENTRANCES = {
+    "operator": f"LOGIN operator {TOKENS['operator']}",
+    "supplier": f"LOGIN supplier {TOKENS['supplier']}",
+    "meter": "SUBSCRIBE m 30",
+    "stranger": "PING",
+}
 
 # Everything happens from the day after tomorrow, so no outage begins during the run.
 FIRST_DAY = datetime.now(timezone(timedelta(hours=2))).replace(hour=0, minute=0) + timedelta(days=2)
@@ -253,6 +261,28 @@ def check_seats():
                 meter.leave()
 
 
+def is_let_in(client, role):
+    """Signs the client in or subscribes it. If it gets BYE full, it leaves."""
+    client.send(ENTRANCES[role])
+    reply = client.line()
+    assert reply in ["OK", "OK 0", "PONG", "BYE full"], reply
+    if reply == "BYE full":
+        client.leave()
+    return reply != "BYE full"
+
+
+def check_room_for_operators(arrivals):
+    """Each arrival is a role, how many clients come with it, and how many of them are let in."""
+    with broker("crowded", limit_files):
+        clients = []
+        for role, count, admitted in arrivals:
+            for n in range(count):
+                clients.append(Client())
+                assert is_let_in(clients[-1], role) == (n < admitted), (role, n)
+        for client in clients:
+            client.close()
+
+
 def main():
     with broker():
         check_second_broker()
@@ -295,6 +325,8 @@ def main():
         print(f"a crowd that sends {lines}", flush=True)
         check_staff_get_past_a_crowd(lines)
     check_seats()
+    check_room_for_operators([("supplier", 16, 16), ("meter", 137, 136), ("operator", 8, 8)])
+    check_room_for_operators([("meter", 145, 144), ("supplier", 9, 8), ("operator", 8, 8)])
 
 
 if __name__ == "__main__":
