@@ -4,10 +4,12 @@
 PROGRAM is the program, PORT is a free port, and SUBSCRIBERS may say how many meters connect.
 """
 import os
+import random
 import resource
 import socket
 import subprocess
 import time
+from collections import Counter
 from contextlib import contextmanager
 from datetime import datetime, timedelta, timezone
 from pathlib import Path
@@ -283,6 +285,38 @@ def check_room_for_operators(arrivals):
             client.close()
 
 
+def has_room(role, others):
+    """Of 160 connections, 16 are kept for staff, and 8 of those for operators."""
+    if len(others) == 160:
+        return False
+    if role != "operator" and sum(other != "operator" for other in others) == 152:
+        return False
+    return role in TOKENS or sum(other not in TOKENS for other in others) < 144
+
+
+def check_any_order(seed):
+    """Clients come, change roles and go at random, and each is let in just when it has room."""
+    rng = random.Random(seed)
+    weights = [rng.choice([1, 3]), rng.choice([1, 2, 30]), 25, 8]
+    with broker("crowded", limit_files):
+        roles = {}
+        for _ in range(600):
+            [role] = rng.choices(list(ENTRANCES), weights)
+            client = rng.choice(list(roles)) if roles and rng.random() < 0.3 else Client()
+            if client in roles:
+                earlier = roles.pop(client)
+                if earlier == "meter" or role == "stranger":
+                    client.leave()
+                    continue
+                role = rng.choice(["operator", "supplier", "meter"])
+            expected = has_room(role, roles.values())
+            assert is_let_in(client, role) == expected, (seed, role, Counter(roles.values()))
+            if expected:
+                roles[client] = role
+        for client in roles:
+            client.close()
+
+
 def main():
     with broker():
         check_second_broker()
@@ -327,6 +361,8 @@ def main():
     check_seats()
     check_room_for_operators([("supplier", 16, 16), ("meter", 137, 136), ("operator", 8, 8)])
     check_room_for_operators([("meter", 145, 144), ("supplier", 9, 8), ("operator", 8, 8)])
+    for seed in range(8):
+        check_any_order(seed)
 
 
 if __name__ == "__main__":

@@ -161,7 +161,8 @@ def main():
     for name in CROWDS:
         print(f"a crowd of {name}", flush=True)
         check_crowd("longest", name)
-    check_rush("longest", "pinging feeds")
+    for name in ["pinging feeds", "suppliers"]:
+        check_rush("longest", name)
 
 
 main()
