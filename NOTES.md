@@ -11,7 +11,7 @@ None.
 5. I get one reminder for each cut, at my lead time, and never one for a cut that has been cancelled.
 6. Only an operator can announce, withdraw or preview a stage, and only a supplier can change tables, meters and exemptions.
 7. What the broker has confirmed survives a crash or a power failure.
-8. However many other clients stay connected, there's room for staff to sign in.
+8. However many other clients stay connected, there's room for staff to sign in, and half of it is for operators alone.
 9. The broker never runs with a token under 16 bytes.
 10. Below its quota, an area or meter loses no exempt minute unless a supplier withdraws it or retires the meter.
 11. A feed is never told anything about a meter that was added after its own was retired.
@@ -56,7 +56,7 @@ None.
 - A margin stops at the ends of the calendar, 1970-01-01T00:00 and 9999-12-31T23:59.
 - A client that sends several commands at once has to stay for the replies. Once one can't be sent, the rest aren't run.
 - A connection is allowed 64 KB of memory, whatever its feed takes.
-- A broker with room for under 32 connections keeps half of them for staff. The first time that it turns a client away to keep that room, it says so in its log.
+- A broker with room for under 32 connections keeps half of them for staff, and half of those, rounded up, for operators. The first time that it turns a client away to keep that room, it says so in its log.
 - The message about a short token names its variable and the minimum. It shows no token and no holder's name, since the two may have been swapped.
 - Wrong tokens are slowed only for public addresses, and only if they're under 16 bytes.
-- A connection has only the role that it last signed in with.
+- A connection has only the role that it last signed in with, and takes up that role's room, so an operator who signs in as a supplier can get `BYE full`. A feed counts as a meter, whoever opened it.

@@ -70,17 +70,19 @@ pub fn handle_connection(edit connection: listener.Connection, tokens: access.To
     after listener.Connection.send returned _ { listener.Connection.flush returned _ }
   }
 
-  // Without a seat, nobody gets a feed, and only staff stay for a second request.
-  claim before subscriber.follow(_, _, _, _) { seats.hold returned _ }
+  // Without a seat, nobody gets a feed, and only an operator stays for a second request.
+  claim before subscriber.follow(_, _, _, _) { last seats.hold(_, :public) returned _ }
   claim before listener.Connection.read_line(_, _) {
     listener.Connection.read_line never called
+      or (last access.Tokens.sign_in returned staff and staff.role is :operator)
       or seats.hold returned _
-      or access.Tokens.sign_in returned _
   }
 
   var caller: access.Staff? = none, seat: Seat? = none, unflushed_size = 0
   loop {
-    invariant caller is none or access.Tokens.sign_in returned _
+    invariant caller is none
+      or (last access.Tokens.sign_in returned staff and staff.role is :operator)
+      or seats.hold returned _
 
     if unflushed_size >= max_unflushed_size {
       connection.flush()
@@ -92,7 +94,7 @@ pub fn handle_connection(edit connection: listener.Connection, tokens: access.To
     max_size = if caller is none { protocol.max_line_size } else { protocol.max_staff_line_size }
     line = connection.read_line(max_size)
     request = protocol.parse(line) catch reason {
-      if caller is none { seats.hold(edit seat) }
+      if caller is none { seats.hold(edit seat, :public) }
       send_reply(edit connection, edit unflushed_size, protocol.format_rejection(reason))
 
       // The client may be speaking another protocol, so its later lines mustn't run as commands.
@@ -101,7 +103,7 @@ pub fn handle_connection(edit connection: listener.Connection, tokens: access.To
     }
 
     is_for_staff = caller is not none or request is :sign_in(_, _)
-    if not is_for_staff or request is :subscribe(_, _, _) { seats.hold(edit seat) }
+    if not is_for_staff or request is :subscribe(_, _, _) { seats.hold(edit seat, :public) }
 
     reply: Text = match request {
       :sign_in(role, token) => {
@@ -109,6 +111,7 @@ pub fn handle_connection(edit connection: listener.Connection, tokens: access.To
           return connection.send(protocol.format_rejection(reason))
         }
 
+        seats.hold_as_staff(edit seat, role)
         "OK\n"
       }
       :ping => "PONG\n"
