@@ -977,6 +977,33 @@ test "a cut that's already within the lead time gets its reminder at once" {
   })
 }
 
+test "a reminder that a fast clock sent too early is sent again when it's due" {
+  reminder = "REMIND 2027-01-08T08:00 2027-01-08T10:30"
+  is_far_back = each(true, false)
+  with_server(() => {
+    supply("TABLE langa 8/08:00-10:30/1")
+    supply("METER m2 langa")
+    announce("2027-01-08T00:00 2027-01-09T00:00 1")
+    _ = send("m2", "SUBSCRIBE m2 30")
+    set_clock("2027-01-08T07:40")
+    wait(1m)
+    expect receive("m2") == reminder
+
+    if is_far_back {
+      set_clock("2027-01-07T12:02")
+      wait(19h + 27m + 55s)
+      expect receive("m2") == ""
+      wait(5s)
+      expect receive("m2") == reminder
+    } else {
+      set_clock("2027-01-08T07:35")
+    }
+
+    wait(4h)
+    expect receive("m2") == ""
+  })
+}
+
 // ## Margins
 
 // Meter m1 has a cut from 12:40 to 14:30, and m2 had one that ended at 11:55.
