@@ -80,6 +80,12 @@ pub fn Feed.update(edit self, outages: Spans, now: Minute) -> News {
     }
   }
 
+  // Whatever the clock does next, a cut that's further off than the lead time doesn't count as
+  // having had its reminder, or else another update is due.
+  claim every time: Minute {
+    @is_due(time) or every start: Minute { start <= time + @lead or not @reminded.has(start) }
+  }
+
   // While the outages stay the same, `is_due` misses nothing, whatever the clock does.
   claim every time: Minute { @is_due(time) or @is_up_to_date(outages, time) }
 

@@ -1186,7 +1186,9 @@ test "a bad margin is reported after a bad name or lead, and before an unknown m
 // ## Against the model
 
 test "through random commands, every meter has the model's outages and reminders" {
-  var rng = random.new(each(0..12))
+  set_time_limit(120s)
+  seed = each(0..20)
+  var rng = random.new(seed)
   with_server(() => {
     var expected = Model.new(), now = 0
     set_clock(stamp(now))
@@ -1208,6 +1210,7 @@ test "through random commands, every meter has the model's outages and reminders
         0 => supply(expected.load_table(edit rng, model.areas[rng.below(2)]))
         1 => supply(expected.place(edit rng, model.meters[rng.below(3)]))
         2 => supply(expected.exempt(edit rng))
+        3 if seed >= 12 => now -= min([1, 29, 60, 120][rng.below(4)], now)
         3..=5 => now += [1, 29, 30, 60, 119, 120][rng.below(6)]
         6 | 7 => expect send("operator", expected.announce(edit rng)) == "OK"
         else => {
@@ -1226,7 +1229,12 @@ test "through random commands, every meter has the model's outages and reminders
 
         soon = coming.filter(((start, _)) => now < start <= now + lead)
         expect reminders == stamps(soon.filter(((start, _)) => not reminded[at].has(start)))
-        reminded[at] = soon.map(((start, _)) => start)
+
+        // The clock may go back, so an outage that has begun or ended still counts as reminded.
+        starts = outlooks[at].outages(0).map(((start, _)) => start)
+        reminded[at] = starts.filter(start => {
+          start <= now + lead and (now < start or reminded[at].has(start))
+        })
       }
     }
   })
