@@ -8,7 +8,7 @@ None.
 2. My outages are exactly the minutes when my area's table cuts power at the stage in force, less my exemptions. A feed with a margin also keeps the minutes of its cuts that have passed. It adds its margin before and after each, and nothing more.
 3. My outages never overlap or touch, so one that crosses midnight is a single outage.
 4. I'm told every change to my coming outages, and nothing about an outage that stays as it was.
-5. I get one reminder for each cut, at my lead time, and never one for a cut that has been cancelled.
+5. I get one reminder for each cut, at my lead time, and never one for a cut that has been cancelled. One that a fast clock sent early is sent again, if the clock is put back to before it was due.
 6. Only an operator can announce, withdraw or preview a stage, and only a supplier can change tables, meters and exemptions.
 7. What the broker has confirmed survives a crash or a power failure.
 8. However many other clients stay connected, there's room for staff to sign in, and half of it is for operators alone.

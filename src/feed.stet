@@ -73,10 +73,13 @@ pub fn Feed.update(edit self, outages: Spans, now: Minute) -> News {
     result.reminders.has(span) == (is_owed and result.changes.size() == 0)
   }
 
-  // A reminder is remembered for exactly as long as a cut still starts then.
+  // A reminder is remembered for exactly as long as a cut still starts then, and the clock hasn't
+  // been set back to before it was due.
   claim every start: Minute {
     @reminded.has(start) == any span in outages.list {
-      span.start == start and ((old @reminded).has(start) or result.reminders.has(span))
+      span.start == start
+        and start - @lead <= now
+        and ((old @reminded).has(start) or result.reminders.has(span))
     }
   }
 
@@ -97,7 +100,7 @@ pub fn Feed.update(edit self, outages: Spans, now: Minute) -> News {
   if differences.size() > 0 { @told = coming }
 
   reminders: List<Span> = if differences.size() > 0 { [] } else { @reminders_due(outages, now) }
-  known = outages.list.filter(outage => @reminded.has(outage.start))
+  known = outages.list.filter(outage => @reminded.has(outage.start) and outage.start <= now + @lead)
   @reminded = Set.of((known + reminders).map(outage => outage.start))
   @updated_at = now
   News { changes: differences, reminders }
@@ -117,7 +120,7 @@ fn Feed.needs_reminder(self, outage: Span, now: Minute) -> Bool {
 }
 
 // Whether there may be something to send, even though the outages are the same. If the clock was
-// set back, some that were left out as over may be coming after all.
+// set back, some that were left out as over may be coming after all, or need another reminder.
 pub fn Feed.is_due(self, now: Minute) -> Bool {
   // It's true whenever a reminder is due.
   claim every span in @told.list {

@@ -33,7 +33,7 @@ test "a cut that has begun gets no reminder, and a long lead can cover several" 
     == [cut(300, 400), cut(500, 600)]
 }
 
-test "setting the clock back repeats nothing" {
+test "setting the clock back repeats nothing while the cut is within the lead time" {
   var feed = feed_with_lead(30)
   outages = spans.join([cut(100, 200)])
   expect feed.reminders(outages.list, 70).size == 1
@@ -41,4 +41,11 @@ test "setting the clock back repeats nothing" {
     news = feed.update(outages, now)
     expect news.changes.size() == 0 and news.reminders.is_empty()
   }
+}
+
+test "a cut gets another reminder if the clock is set back to a minute before the first was due" {
+  var feed = feed_with_lead(30)
+  expect feed.reminders([cut(100, 200)], 70) == [cut(100, 200)]
+  expect feed.is_due(69) and feed.reminders([cut(100, 200)], 69) == []
+  expect feed.reminders([cut(100, 200)], 70) == [cut(100, 200)]
 }
