@@ -67,7 +67,7 @@ pub fn follow(edit connection: Connection, meter: Name, lead: Lead, margin: Marg
     last Spans.widened returned outages and last calendar.now returned time
   }
 
-  // It waits on a watch of this meter that's older than its reading, so no change falls between.
+  // It starts to watch this meter before each reading, so no change falls between the two.
   claim before read_line_during(_, _, _, _) {
     last watch(meter) returned _
       and after watch returned _ { saved_state.Database<State>.state called }
@@ -122,8 +122,7 @@ pub fn follow(edit connection: Connection, meter: Name, lead: Lead, margin: Marg
       and is_safe(checked.told, cuts, margin, time)
   }
 
-  // Nor does an update, after a cut that the feed has been through, even one that's been called
-  // off.
+  // Nor does an update, after a cut that the feed has been through, even one that's called off.
   claim before Feed.update(_, outages, time) {
     last passed.carry_over(earlier, _, _, _) returned _ and every dark in time - margin..time {
       if covers(earlier.list, dark) {
@@ -159,7 +158,7 @@ pub fn follow(edit connection: Connection, meter: Name, lead: Lead, margin: Marg
       line = read_line_during(edit connection, edit unfinished, minute, news) else continue
       if not protocol.is_ping(line) { return connection.send(protocol.format_rejection(:unknown)) }
       connection.send("PONG\n")
-      if connection.buffered_size() > 0 { turns.wait() }
+      turns.wait_if_busy(connection)
     }
 
     // These two may wait, so they come before the outages are read.

@@ -87,7 +87,7 @@ pub fn handle_connection(edit connection: listener.Connection, tokens: access.To
     if unflushed_size >= max_unflushed_size {
       connection.flush()
       unflushed_size = 0
-      if caller?.role != :operator { turns.wait() }
+      if caller?.role != :operator { turns.wait_if_busy(connection) }
     }
 
     connection.mark_idle()  // A shutdown doesn't wait for a connection that is between requests.

@@ -2,13 +2,17 @@
 // everyone else no more than one would.
 import semaphore { Semaphore }
 import tasks
+import server/listener { Connection }
 
 pub shared port Turns = Semaphore
 
 pub fn new() -> Semaphore { Semaphore.new(1) }
 
-// Returns once each client that's ahead has had its turn, and all other work has had one too.
-pub fn wait() {
+// If the client has already sent more, this waits for each client that's ahead of it, and lets all
+// other work run too.
+pub fn wait_if_busy(connection: Connection) {
+  if connection.buffered_size() == 0 { return }
+
   // If the task is canceled, its connection finds that out at its next wait.
   _ = semaphore.with_permit(Turns, () => tasks.sleep(0s)) catch _ { return }
 }
