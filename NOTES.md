@@ -1,7 +1,7 @@
 # Notes
 
 ## Open questions
-None.
+- Should a cut that's called off during its first minute leave a margin? None of its minutes has passed, so today it goes whole, though the power may have been off for some seconds (rule 17).
 
 ## Rules that must always hold
 1. Each minute is governed by the newest announcement that covers it and hasn't been withdrawn.
@@ -50,7 +50,6 @@ None.
 - Any supplier may change any area or meter, and any operator may override any other. Each announcement and withdrawal is logged once, with its operator's name.
 - A meter may have several feeds at once, each with its own lead time and margin.
 - Cuts whose margins overlap or touch are one outage on that feed (rule 3), and so get one reminder. While it's under way, it's listed from the first cut's margin, even if that cut is over.
-- A cut that's called off during its first minute has no minute that has passed, so it leaves no margin.
 - A feed with a margin keeps what has passed of its last 500 cuts, even when its meter moves. Older ones go by the saved data, which shows only in the start of an outage that joins more than that.
 - What has passed goes by the clock when the feed works out its update. So a feed that's behind keeps a cancelled cut up to the minute that it catches up, and a clock that's set back takes away the kept minutes that are then still to come.
 - A margin stops at the ends of the calendar, 1970-01-01T00:00 and 9999-12-31T23:59.
