@@ -68,6 +68,14 @@ fn announce(words: Str) { expect send("operator", "ANNOUNCE {words}") == "OK" }
 
 fn supply(line: Str) { expect send("supplier", line) == "OK" }
 
+// Sends all of the commands at once, and expects an OK for each.
+fn send_batch(connection: Str, commands: [Text]) {
+  lines = commands.map(command => "{command}\n").join("")
+  oks = "OK\n".repeat(commands.size)
+  replies = write_bytes_until(connection, lines, 1m, reply => reply.bytes().size >= oks.size)
+  expect replies.bytes() == oks
+}
+
 // Meter m1 is in Soweto, and m2 is in Langa.
 fn load_tables() {
   supply("TABLE soweto 7/16:00-18:30/1 7/18:00-20:30/4 7/22:00-00:30/2 8/00:00-02:30/3")
@@ -283,9 +291,7 @@ test "a remembered name is taken, unless the periods and their order are the sam
 }
 
 fn announce_many(count: Int) {
-  lines = "ANNOUNCE 2027-02-01T00:00 2027-02-02T00:00 1\n".repeat(count)
-  replies = write_bytes_until("operator", lines, 1m, reply => reply.bytes().size >= 3 * count)
-  expect replies.bytes() == "OK\n".repeat(count)
+  send_batch("operator", List.filled(count, "ANNOUNCE 2027-02-01T00:00 2027-02-02T00:00 1"))
 }
 
 test "a statement is remembered until 100 more announcements have been accepted" {
@@ -567,9 +573,8 @@ fn outlast_saturday() {
 
 fn reach_quota_of_periods() {
   // These are at the start of March.
-  lines = List.filled_by(1_997, at => "ANNOUNCE {stamp(2_880 + at)} {stamp(2_881 + at)} 1\n")
-  replies = write_bytes_until("operator", lines.join(""), 1m, reply => reply.bytes().size >= 5_991)
-  expect replies.bytes() == "OK\n".repeat(1_997)
+  lines = List.filled_by(1_997, at => "ANNOUNCE {stamp(2_880 + at)} {stamp(2_881 + at)} 1")
+  send_batch("operator", lines)
 
   big = "STATEMENT big 2027-02-10T00:00 2027-02-11T00:00 1"
   for line in ["PREVIEW {big}", big] { expect send("operator", line) == "ERR full" }
@@ -763,12 +768,10 @@ fn grant_many(subject: Str, day: Str, count: Int) {
   lines = List.filled_by(count, at => {
     hour = "{day}T{(at / 30).zero_pad(2)}"
     minute = at % 30 * 2
-    "EXEMPT {subject} {hour}:{minute.zero_pad(2)} {hour}:{(minute + 1).zero_pad(2)}\n"
+    "EXEMPT {subject} {hour}:{minute.zero_pad(2)} {hour}:{(minute + 1).zero_pad(2)}"
   })
 
-  replies =
-    write_bytes_until("supplier", lines.join(""), 1m, reply => reply.bytes().size >= 3 * count)
-  expect replies.bytes() == "OK\n".repeat(count)
+  send_batch("supplier", lines)
 }
 
 test "old exemptions make room for new ones, until there are none left to forget" {
@@ -1185,16 +1188,26 @@ test "a bad margin is reported after a bad name or lead, and before an unknown m
 
 // ## Against the model
 
+// Sets the clock to the model's minute 0, and gives both it and the broker random tables and
+// meters.
+fn start_model(edit rng: random.Rng) -> Model {
+  var expected = Model.new()
+  set_clock(stamp(0))
+  for area in model.areas { supply(expected.load_table(edit rng, area)) }
+  for meter in model.meters { supply(expected.place(edit rng, meter)) }
+  expected
+}
+
+fn stamps(outages: [(Int, Int)]) -> List<(Text, Text)> {
+  outages.map(((start, end)) => (stamp(start), stamp(end)))
+}
+
 test "through random commands, every meter has the model's outages and reminders" {
   set_time_limit(120s)
   seed = each(0..20)
   var rng = random.new(seed)
   with_server(() => {
-    var expected = Model.new(), now = 0
-    set_clock(stamp(now))
-    for area in model.areas { supply(expected.load_table(edit rng, area)) }
-
-    for meter in model.meters { supply(expected.place(edit rng, meter)) }
+    var expected = start_model(edit rng), now = 0
 
     // Each has a meter, a lead and a margin. Margins of 45 and 60 often make two outages touch.
     feeds = [("a", 1, 0), ("b", 90, 0), ("c", 600, 0), ("a", 600, 60), ("b", 29, 1), ("c", 90, 45)]
@@ -1243,10 +1256,7 @@ test "through random commands, every meter has the model's outages and reminders
 test "through random commands and power failures, STAGES and OUTAGES give the model's replies" {
   var rng = random.new(each(0..8))
   with_server(() => {
-    var expected = Model.new(), now = 0
-    set_clock(stamp(now))
-    for area in model.areas { supply(expected.load_table(edit rng, area)) }
-    for meter in model.meters { supply(expected.place(edit rng, meter)) }
+    var expected = start_model(edit rng), now = 0
 
     for _ in 0..50 {
       meter = model.meters[rng.below(3)]
@@ -1280,10 +1290,7 @@ test "through random statements and withdrawals, previews and lists give the mod
   set_time_limit(120s)
   var rng = random.new(each(0..4))
   with_server(() => {
-    var expected = Model.new(), now = 0
-    set_clock(stamp(now))
-    for area in model.areas { supply(expected.load_table(edit rng, area)) }
-    for meter in model.meters { supply(expected.place(edit rng, meter)) }
+    var expected = start_model(edit rng), now = 0
     for _ in 0..4 { supply(expected.exempt(edit rng)) }
 
     // This is long enough for statements to be forgotten, and their names used again.
@@ -1304,10 +1311,6 @@ test "through random statements and withdrawals, previews and lists give the mod
       expect send("operator", "STATEMENTS") == expected.remembered()
     }
   })
-}
-
-fn stamps(outages: [(Int, Int)]) -> List<(Text, Text)> {
-  outages.map(((start, end)) => (stamp(start), stamp(end)))
 }
 
 // ## Signing in
@@ -1412,10 +1415,10 @@ test "a token of 15 bytes is too short in either form, and one of 16 is enough" 
   is_json = each(false, true)
   scenarios.run(main, autostart: false, () => {
     operators = "olga:{operator_token}"
-    too_short = listing([("sipho", long), ("sara", "t".repeat(15))], is_json)
+    too_short = format_tokens([("sipho", long), ("sara", "t".repeat(15))], is_json)
     expect refusal(operators, too_short).contains("SUPPLIER_TOKENS")
 
-    start_with(operators, listing([("sipho", long), ("sara", "t".repeat(16))], is_json))
+    start_with(operators, format_tokens([("sipho", long), ("sara", "t".repeat(16))], is_json))
     for token in [long, "t".repeat(16)] {
       expect send("supplier", "LOGIN supplier {token}") == "OK"
     }
@@ -1435,7 +1438,7 @@ test "the broker starts just when every token has 16 bytes, wherever and however
       name = if size % 2 == 0 { "zola" } else { "zola-with-a-very-long-name" }
       holders.insert(size % 3, (name, "{if is_json { first_in_json } else { first }}{rest}"))
 
-      listed = listing(holders, is_json)
+      listed = format_tokens(holders, is_json)
       padded = if is_json and size % 4 == 0 { " {listed} " } else { listed }
       (operators, suppliers) = if role == "operator" { (padded, `{}`) } else { (`{}`, padded) }
       if size < 16 {
@@ -1477,7 +1480,7 @@ fn start_with(operators: Str, suppliers: Str) {
 }
 
 // A variable's value that gives each name its token.
-fn listing(holders: [(Text, Text)], is_json: Bool) -> Text {
+fn format_tokens(holders: [(Text, Text)], is_json: Bool) -> Text {
   if not is_json {
     return holders.map(((name, token)) => "{name}:{token}").join(",")
   }
@@ -1561,17 +1564,21 @@ fn outages_after(texts: [Text]) -> List<(Text, Text)> {
   display.outages
 }
 
-// Meter m1 is off for ten minutes of every hour.
-fn load_busy_table() {
+// Adds a meter that's off for ten minutes from each of those minutes past every hour.
+fn load_busy_table(meter: Str = "m1", starts: [Int] = [40]) {
   var table = "TABLE busy"
   for day in 1..=31 {
     for hour in 0..24 {
-      table.add(" {day}/{hour.zero_pad(2)}:40-{hour.zero_pad(2)}:50/1")
+      for start in starts {
+        from = "{hour.zero_pad(2)}:{start.zero_pad(2)}"
+        to = "{hour.zero_pad(2)}:{(start + 10).zero_pad(2)}"
+        table.add(" {day}/{from}-{to}/1")
+      }
     }
   }
 
   supply(table)
-  supply("METER m1 busy")
+  supply("METER {meter} busy")
 }
 
 test "a subscriber that stops reading delays nobody, and misses a cancelled cut's reminder" {
@@ -1632,25 +1639,10 @@ test "a subscriber that was slow to take an update still gets the reminder that 
   })
 }
 
-// Adds a meter that's off for ten minutes of every half hour.
-fn load_busiest_table(meter: Str) {
-  var table = "TABLE busy"
-  for day in 1..=31 {
-    for hour in 0..24 {
-      for (from, to) in [("00", "10"), ("30", "40")] {
-        table.add(" {day}/{hour.zero_pad(2)}:{from}-{hour.zero_pad(2)}:{to}/1")
-      }
-    }
-  }
-
-  supply(table)
-  supply("METER {meter} busy")
-}
-
 // Leaves the connection "stalled" partway through an update that adds 3,888 outages, and returns
 // the reply to its SUBSCRIBE.
 fn stall_feed(meter: Str) -> Text {
-  load_busiest_table(meter)
+  load_busy_table(meter, starts: [0, 30])
   supply("TABLE soweto 8/10:00-12:30/1 11/10:00-12:30/1")
   announce("2027-01-08T00:00 2027-01-09T00:00 2")
   first_lines = send("stalled", "SUBSCRIBE {meter} 1")
@@ -1750,12 +1742,18 @@ test "a feed that's keeping up ends when one supplier retires its meter as anoth
 // from 10:00 to 12:30. The area is exempt until 10:30, and its meter m1 from 12:00.
 const data_without_serials = embed "../test/without_serials/"
 
-test "data from before meters had serials opens, and their feeds end when they're retired" {
+fn with_old_data(scenario: fn()) {
   scenarios.run(main, autostart: false, () => {
     for (name, bytes) in data_without_serials { scenarios.write_file("data/{name}", bytes) }
     start_with("olga:{operator_token}", "sipho:{supplier_token}")
     set_clock("2027-01-07T12:00")
     sign_in_staff()
+    scenario()
+  })
+}
+
+test "data from before meters had serials opens, and their feeds end when they're retired" {
+  with_old_data(() => {
     expect send("anyone", "OUTAGES m1") == "OK 1\n2027-01-08T10:30 2027-01-08T12:00"
 
     _ = stall_feed("m1")
@@ -1766,11 +1764,7 @@ test "data from before meters had serials opens, and their feeds end when they'r
 }
 
 test "stages from before there were statements come back when one is withdrawn" {
-  scenarios.run(main, autostart: false, () => {
-    for (name, bytes) in data_without_serials { scenarios.write_file("data/{name}", bytes) }
-    start_with("olga:{operator_token}", "sipho:{supplier_token}")
-    set_clock("2027-01-07T12:00")
-    sign_in_staff()
+  with_old_data(() => {
     expect send("anyone", "STATEMENTS") == "OK 0"
     operate(friday)
     operate("WITHDRAW fri")
@@ -1915,10 +1909,8 @@ test "an exemption that goes over the quota leaves nothing behind" {
     load_tables()
     set_clock(stamp(0))
     announce("2027-03-07T00:00 2027-03-08T00:00 1")
-    lines = List.filled_by(1_000, at => "EXEMPT meter m1 {stamp(2 * at)} {stamp(2 * at + 1)}\n")
-    replies =
-      write_bytes_until("supplier", lines.join(""), 1m, reply => reply.bytes().size == 3_000)
-    expect replies.bytes() == "OK\n".repeat(1_000)
+    lines = List.filled_by(1_000, at => "EXEMPT meter m1 {stamp(2 * at)} {stamp(2 * at + 1)}")
+    send_batch("supplier", lines)
 
     expect send("supplier", "EXEMPT meter m1 2027-03-07T16:00 2027-03-07T17:00") == "ERR full"
     expect send("anyone", "OUTAGES m1") == "OK 1\n2027-03-07T16:00 2027-03-07T18:30"
