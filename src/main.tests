@@ -2,87 +2,19 @@
 import random
 import shlex
 import tasks
-import time
 import server/scenarios {
-  checkpoint, close, count_writes_containing, move_clock, power_loss, run_command, send_sigterm,
-  set_disk_fault, start, wait, write_bytes, write_bytes_until,
+  checkpoint, close, count_writes_containing, power_loss, send_sigterm, set_disk_fault, start, wait,
+  write_bytes, write_bytes_until,
 }
 import ./model { Display, Model, Outlook, stamp }
+import ./scenes/broker {
+  announce, announce_many, operate, operator_token, outages_after, receive, receive_last,
+  restart_after_power_loss, second_operator_token, send, send_batch, send_last, set_clock,
+  sign_in_staff, start_with, supplier_token, supply, with_server, with_server_stopped,
+}
+import ./scenes/samples { follow_soweto, friday, load_busy_table, load_tables, stall_feed }
 
 with scenarios
-
-const operator_token = "operator-0123456789abcdef"
-const second_operator_token = "operator-fedcba9876543210"
-const supplier_token = "supplier-0123456789abcdef"
-
-// Starts the server at noon, local time, on 7 January 2027, with its staff signed in.
-fn with_server(scenario: fn()) {
-  operators = "OPERATOR_TOKENS=olga:{operator_token},omar:{second_operator_token}"
-  suppliers = "SUPPLIER_TOKENS=sipho:{supplier_token}"
-  scenarios.run(main, settings: ["--listen", "127.0.0.1:8090", operators, suppliers], () => {
-    set_clock("2027-01-07T12:00")
-    sign_in_staff()
-    scenario()
-  })
-}
-
-fn sign_in_staff() {
-  expect send("operator", "LOGIN operator {operator_token}") == "OK"
-  expect send("supplier", "LOGIN supplier {supplier_token}") == "OK"
-}
-
-fn restart_after_power_loss() {
-  power_loss()
-  start([])
-  for client in ["operator", "supplier"] { close(client) }
-  sign_in_staff()
-}
-
-fn set_clock(local_time: Str) {
-  moment = time.parse("{local_time}:00+02:00") else panic("a test's times are valid")
-  move_clock(moment - Moment.from_ms(checkpoint().at))
-}
-
-// Sends a line on the named connection, which stays open, and returns the lines that arrive.
-fn send(connection: Str, line: Str) -> Text {
-  write_bytes(connection, "{line}\n", 1s).bytes().utf8_lossy().trim_end()
-}
-
-// Returns the lines that have arrived, or that do within a second.
-fn receive(connection: Str) -> Text {
-  write_bytes(connection, "", 1s).bytes().utf8_lossy().trim_end()
-}
-
-// These two also expect the broker to close the connection.
-fn send_last(connection: Str, line: Str) -> Text { last_lines(connection, "{line}\n") }
-
-fn receive_last(connection: Str) -> Text { last_lines(connection, "") }
-
-fn last_lines(connection: Str, sent: Str) -> Text {
-  reply = write_bytes(connection, sent, 1s)
-  expect reply.is_closed()
-  reply.bytes().utf8_lossy().trim_end()
-}
-
-fn announce(words: Str) { expect send("operator", "ANNOUNCE {words}") == "OK" }
-
-fn supply(line: Str) { expect send("supplier", line) == "OK" }
-
-// Sends all of the commands at once, and expects an OK for each.
-fn send_batch(connection: Str, commands: [Text]) {
-  lines = commands.map(command => "{command}\n").join("")
-  oks = "OK\n".repeat(commands.size)
-  replies = write_bytes_until(connection, lines, 1m, reply => reply.bytes().size >= oks.size)
-  expect replies.bytes() == oks
-}
-
-// Meter m1 is in Soweto, and m2 is in Langa.
-fn load_tables() {
-  supply("TABLE soweto 7/16:00-18:30/1 7/18:00-20:30/4 7/22:00-00:30/2 8/00:00-02:30/3")
-  supply("TABLE langa 7/14:00-16:30/6 8/08:00-10:30/1")
-  supply("METER m1 soweto")
-  supply("METER m2 langa")
-}
 
 // ## Announcements
 
@@ -152,23 +84,6 @@ test "a confirmed announcement survives a power failure" {
 }
 
 // ## Statements
-
-fn operate(line: Str) { expect send("operator", line) == "OK" }
-
-// Stage 6 until Saturday morning, but stage 3 on Friday from 05:00 to 16:00.
-const friday =
-  "STATEMENT fri 2027-01-08T00:00 2027-01-09T05:00 6 2027-01-08T05:00 2027-01-08T16:00 3"
-
-// At stage 2, meter m1 has one outage, and its feed has had the reminder for that.
-fn follow_soweto() {
-  supply("TABLE soweto 8/06:00-08:30/4 8/14:00-16:30/2 8/22:00-00:30/5 9/00:00-02:30/6")
-  supply("TABLE alex 8/10:00-12:30/3 9/10:00-12:30/1")
-  supply("METER m1 soweto")
-  supply("EXEMPT area alex 2027-01-08T10:00 2027-01-08T11:00")
-  announce("2027-01-08T00:00 2027-01-10T00:00 2")
-  expect send("m1", "SUBSCRIBE m1 2880")
-    == "OK 1\n2027-01-08T14:00 2027-01-08T16:30\nREMIND 2027-01-08T14:00 2027-01-08T16:30"
-}
 
 test "a statement is one change, so a feed gets just the net difference" {
   with_server(() => {
@@ -288,10 +203,6 @@ test "a remembered name is taken, unless the periods and their order are the sam
     expect send("anyone", "STAGES") == "OK 2\n{first} 1\n{second} 2"
     operate("STATEMENT S {first} 3")
   })
-}
-
-fn announce_many(count: Int) {
-  send_batch("operator", List.filled(count, "ANNOUNCE 2027-02-01T00:00 2027-02-02T00:00 1"))
 }
 
 test "a statement is remembered until 100 more announcements have been accepted" {
@@ -1403,7 +1314,7 @@ fn refusal(operators: Str, suppliers: Str) -> Text {
 }
 
 test "a broker with a short token doesn't start, and doesn't say whose it is" {
-  scenarios.run(main, autostart: false, () => {
+  with_server_stopped(() => {
     message = refusal("olga:4821", "sipho:{"s".repeat(32)}")
     expect message.contains("OPERATOR_TOKENS") and message.contains("16")
     expect not message.contains("4821") and not message.contains("olga")
@@ -1413,7 +1324,7 @@ test "a broker with a short token doesn't start, and doesn't say whose it is" {
 test "a token of 15 bytes is too short in either form, and one of 16 is enough" {
   long = "s".repeat(32)
   is_json = each(false, true)
-  scenarios.run(main, autostart: false, () => {
+  with_server_stopped(() => {
     operators = "olga:{operator_token}"
     too_short = format_tokens([("sipho", long), ("sara", "t".repeat(15))], is_json)
     expect refusal(operators, too_short).contains("SUPPLIER_TOKENS")
@@ -1431,7 +1342,7 @@ test "the broker starts just when every token has 16 bytes, wherever and however
   role = each("operator", "supplier")
   is_json = each(false, true)
   (first, first_in_json) = each(("t", "t"), (":", ":"), ("é", "é"), ("}", `\u007d`))
-  scenarios.run(main, autostart: false, () => {
+  with_server_stopped(() => {
     for size in 2..=17 {
       rest = "9".repeat(size - first.size)
       var holders: List<(Text, Text)> = [("ann", operator_token), ("ben", supplier_token)]
@@ -1455,7 +1366,7 @@ test "the broker starts just when every token has 16 bytes, wherever and however
 
 test "a list of tokens that's malformed is refused, and isn't shown" {
   operators = each("4821", "olga:", "olga:4821,", `{"4821": "olga"`, `{"4821": ["olga"]}`)
-  scenarios.run(main, autostart: false, () => {
+  with_server_stopped(() => {
     message = refusal(operators, `{}`)
     expect message.contains("OPERATOR_TOKENS")
     expect not message.contains("4821") and not message.contains("olga")
@@ -1463,20 +1374,11 @@ test "a list of tokens that's malformed is refused, and isn't shown" {
 }
 
 test "a role may have no tokens" {
-  scenarios.run(main, autostart: false, () => {
+  with_server_stopped(() => {
     start_with("olga:{operator_token}", `{}`)
     expect send("operator", "LOGIN operator {operator_token}") == "OK"
     expect send_last("supplier", "LOGIN supplier {supplier_token}") == "ERR token"
   })
-}
-
-fn start_with(operators: Str, suppliers: Str) {
-  start([
-    "--listen",
-    "127.0.0.1:8090",
-    "OPERATOR_TOKENS={operators}",
-    "SUPPLIER_TOKENS={suppliers}",
-  ])
 }
 
 // A variable's value that gives each name its token.
@@ -1558,29 +1460,6 @@ test "when a statement, its retry and its withdrawal race, nobody sees part of i
   })
 }
 
-fn outages_after(texts: [Text]) -> List<(Text, Text)> {
-  var display = Display.new()
-  for text in texts { expect display.read(text).is_empty() }
-  display.outages
-}
-
-// Adds a meter that's off for ten minutes from each of those minutes past every hour.
-fn load_busy_table(meter: Str = "m1", starts: [Int] = [40]) {
-  var table = "TABLE busy"
-  for day in 1..=31 {
-    for hour in 0..24 {
-      for start in starts {
-        from = "{hour.zero_pad(2)}:{start.zero_pad(2)}"
-        to = "{hour.zero_pad(2)}:{(start + 10).zero_pad(2)}"
-        table.add(" {day}/{from}-{to}/1")
-      }
-    }
-  }
-
-  supply(table)
-  supply("METER {meter} busy")
-}
-
 test "a subscriber that stops reading delays nobody, and misses a cancelled cut's reminder" {
   (staff, cancellation) = each(
     ("operator", "ANNOUNCE 2027-01-07T12:00 2027-04-07T00:00 0"),
@@ -1637,17 +1516,6 @@ test "a subscriber that was slow to take an update still gets the reminder that 
     reminders = receive("stalled").lines().filter(line => line.starts_with("REMIND"))
     expect reminders == ["REMIND 2027-01-07T12:40 2027-01-07T12:50"]
   })
-}
-
-// Leaves the connection "stalled" partway through an update that adds 3,888 outages, and returns
-// the reply to its SUBSCRIBE.
-fn stall_feed(meter: Str) -> Text {
-  load_busy_table(meter, starts: [0, 30])
-  supply("TABLE soweto 8/10:00-12:30/1 11/10:00-12:30/1")
-  announce("2027-01-08T00:00 2027-01-09T00:00 2")
-  first_lines = send("stalled", "SUBSCRIBE {meter} 1")
-  for stage in [1, 0, 1] { announce("2027-01-10T00:00 2027-04-01T00:00 {stage}") }
-  first_lines
 }
 
 test "a stalled feed ends when its meter is retired, though the name is used again" {
@@ -1743,7 +1611,7 @@ test "a feed that's keeping up ends when one supplier retires its meter as anoth
 const data_without_serials = embed "../test/without_serials/"
 
 fn with_old_data(scenario: fn()) {
-  scenarios.run(main, autostart: false, () => {
+  with_server_stopped(() => {
     for (name, bytes) in data_without_serials { scenarios.write_file("data/{name}", bytes) }
     start_with("olga:{operator_token}", "sipho:{supplier_token}")
     set_clock("2027-01-07T12:00")
