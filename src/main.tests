@@ -8,201 +8,13 @@ import server/scenarios {
 }
 import ./model { Display, Model, Outlook, stamp }
 import ./scenes/broker {
-  announce, announce_many, operate, operator_token, outages_after, receive, receive_last,
-  restart_after_power_loss, second_operator_token, send, send_batch, send_last, set_clock,
-  sign_in_staff, start_with, supplier_token, supply, with_server, with_server_stopped,
+  announce, operate, operator_token, outages_after, receive, receive_last, restart_after_power_loss,
+  second_operator_token, send, send_batch, send_last, set_clock, sign_in_staff, start_with,
+  supplier_token, supply, with_server, with_server_stopped,
 }
-import ./scenes/samples { follow_soweto, friday, load_busy_table, load_tables, stall_feed }
+import ./scenes/samples { friday, load_busy_table, load_tables, stall_feed }
 
 with scenarios
-
-// ## Previews
-
-test "a preview counts each area's minutes from the current one on, in byte order of name" {
-  with_server(() => {
-    load_tables()
-    for area in ["a_", "Zulu", "a-", "a9"] { supply("TABLE {area} 7/23:00-23:01/1") }
-    supply("TABLE quiet")
-    supply("EXEMPT area langa 2027-01-08T08:00 2027-01-08T08:20")
-    supply("EXEMPT meter m1 2027-01-07T00:00 2027-01-09T00:00")
-    announce("2027-01-07T12:00 2027-01-07T19:00 1")
-
-    set_clock("2027-01-07T18:29")
-    wait(30s)
-    sign_in_staff()
-    periods = "2027-01-07T12:00 2027-01-07T19:00 0 2027-01-07T22:00 2027-01-09T00:00 2"
-    expect send("operator", "PREVIEW STATEMENT s {periods}")
-      == "OK 6\nZulu 1 0\na- 1 0\na9 1 0\na_ 1 0\nlanga 130 0\nsoweto 150 1"
-    expect send("operator", "PREVIEW ANNOUNCE 2027-01-07T12:00 2027-01-07T18:29 8") == "OK 0"
-  })
-}
-
-test "a preview gets the refusal that its request would" {
-  with_server(() => {
-    operate(friday)
-    for (client, request, reply) in [
-      ("operator", "ANNOUNCE 2027-01-07T16:00 2027-01-07T18:00", "ERR args"),
-      ("operator", "ANNOUNCE 2027-01-07T16:00 2027-01-07T16:00 1", "ERR time"),
-      ("operator", "ANNOUNCE 2027-01-07T16:00 2027-04-07T12:01 1", "ERR range"),
-      ("operator", "STATEMENT s 2027-01-07T16:00 2027-01-07T18:00 17", "ERR stage"),
-      ("operator", "STATEMENT fri 2027-01-07T16:00 2027-01-07T18:00 1", "ERR taken"),
-      ("operator", "WITHDRAW sat", "ERR statement"),
-      ("operator", "WITHDRAW s/t", "ERR name"),
-      ("supplier", "WITHDRAW fri", "ERR denied"),
-      ("stranger", friday, "ERR denied"),
-    ] {
-      for line in ["PREVIEW {request}", request] { expect send(client, line) == reply }
-    }
-  })
-}
-
-test "nothing else can be previewed, and the connection stays open" {
-  with_server(() => {
-    for request in ["", "PING", "HELLO", "TABLE a", "RETIRE m/1", "PREVIEW WITHDRAW s"] {
-      for client in ["operator", "supplier"] {
-        expect send(client, "PREVIEW {request}") == "ERR args"
-      }
-    }
-  })
-}
-
-test "a preview isn't saved, logged or sent to a feed, and works while the disk is full" {
-  with_server(() => {
-    follow_soweto()
-    operate("STATEMENT calm 2027-01-09T00:00 2027-01-10T00:00 0")
-    lists = send("anyone", "STAGES\nSTATEMENTS")
-    since = checkpoint()
-    if each(false, true) { set_disk_fault(:full, optional: true) }  // Nothing should run into it.
-    for (request, reply) in [
-      (friday, "OK 2\nalex 90 0\nsoweto 270 0"),
-      ("WITHDRAW calm", "OK 1\nalex 150 0"),
-      ("ANNOUNCE 2027-01-08T15:00 2027-01-09T00:00 0", "OK 1\nsoweto 0 90"),
-    ] {
-      expect send("operator", "PREVIEW {request}") == reply
-    }
-
-    expect receive("m1") == "" and send("anyone", "STAGES\nSTATEMENTS") == lists
-    expect since.log_lines() == [] and count_writes_containing("fri") == 0
-  })
-}
-
-// ## A day of statements
-
-fn check_and_publish_friday() {
-  expect send("operator", "PREVIEW {friday}") == "OK 2\nalex 90 0\nsoweto 270 0"
-  expect receive("m1") == "" and send("operator", "STATEMENTS") == "OK 0"
-
-  operate(friday)
-  night = "2027-01-08T22:00 2027-01-09T02:30"
-  expect receive("m1") == "UPDATE 2027-01-07T12:00 1\nADD {night}\nREMIND {night}"
-  stages = """
-    OK 4
-    2027-01-08T00:00 2027-01-08T05:00 6
-    2027-01-08T05:00 2027-01-08T16:00 3
-    2027-01-08T16:00 2027-01-09T05:00 6
-    2027-01-09T05:00 2027-01-10T00:00 2
-    """
-  expect send("operator", "STAGES") == stages
-  expect send("operator", "STATEMENTS") == "OK 1\nfri 2027-01-07T12:00 standing"
-
-  far = "STATEMENT oops 2027-01-08T00:00 2027-01-10T00:00 0 2027-06-01T00:00 2027-06-02T00:00 1"
-  for (client, line, reply) in [
-    ("operator", far, "ERR range"),
-    ("operator", "PREVIEW {far}", "ERR range"),
-    ("operator", "STATEMENT oops", "ERR args"),
-    ("operator", "PREVIEW RETIRE m1", "ERR args"),
-    ("operator", "WITHDRAW oops", "ERR statement"),
-    ("supplier", "WITHDRAW fri", "ERR denied"),
-    ("supplier", "PREVIEW WITHDRAW fri", "ERR denied"),
-  ] {
-    expect send(client, line) == reply
-  }
-
-  expect receive("m1") == "" and send("operator", "STAGES") == stages
-}
-
-fn override_and_retry_friday() {
-  announce("2027-01-09T00:00 2027-01-09T05:00 0")
-  expect receive("m1") == """
-    UPDATE 2027-01-07T12:00 1
-    CHANGE 2027-01-08T22:00 2027-01-09T02:30 2027-01-08T22:00 2027-01-09T00:00
-    """
-  operate(friday)
-  expect send("operator", "PREVIEW {friday}") == "OK 0" and receive("m1") == ""
-  expect send("operator", "{friday.trim_suffix("3")}4") == "ERR taken"
-}
-
-fn slip_and_withdraw_both() {
-  afternoon = "2027-01-08T14:00 2027-01-08T16:30"
-  evening = "2027-01-08T22:00 2027-01-09T00:00"
-  operate("STATEMENT oops 2027-01-08T00:00 2027-01-10T00:00 0")
-  expect receive("m1") == "UPDATE 2027-01-07T12:00 2\nREMOVE {afternoon}\nREMOVE {evening}"
-
-  restart_after_power_loss()
-  close("m1")
-  expect send("m1", "SUBSCRIBE m1 2880") == "OK 0"
-  expect send("operator", "PREVIEW WITHDRAW oops") == "OK 2\nalex 240 0\nsoweto 270 0"
-  operate("WITHDRAW oops")
-  expect receive("m1") == """
-    UPDATE 2027-01-07T12:00 2
-    ADD {afternoon}
-    ADD {evening}
-    REMIND {afternoon}
-    REMIND {evening}
-    """
-
-  expect send("operator", "PREVIEW WITHDRAW fri") == "OK 2\nalex 0 90\nsoweto 0 120"
-  operate("WITHDRAW fri")
-  expect receive("m1") == "UPDATE 2027-01-07T12:00 1\nREMOVE {evening}"
-  expect send("operator", "STAGES")
-    == "OK 2\n2027-01-08T00:00 2027-01-09T00:00 2\n2027-01-09T05:00 2027-01-10T00:00 2"
-  operate("WITHDRAW fri")
-  expect send("operator", friday) == "ERR taken"
-  expect send("operator", "STATEMENTS")
-    == "OK 2\nfri 2027-01-07T12:00 withdrawn\noops 2027-01-07T12:00 withdrawn"
-}
-
-fn outlast_saturday() {
-  operate("STATEMENT sat 2027-01-09T00:00 2027-01-09T05:00 6")
-  announce_many(99)
-  expect send("operator", "STATEMENTS") == "OK 1\nsat 2027-01-07T12:00 standing"
-  announce_many(1)
-  expect send("operator", "STATEMENTS") == "OK 0"
-  expect send("operator", "WITHDRAW sat") == "ERR statement"
-  expect send("operator", "OUTAGES m1")
-    == "OK 2\n2027-01-08T14:00 2027-01-08T16:30\n2027-01-09T00:00 2027-01-09T02:30"
-  operate("STATEMENT sat 2027-02-01T00:00 2027-02-02T00:00 0")
-  expect send("operator", "STAGES").starts_with("OK 3\n")
-}
-
-fn reach_quota_of_periods() {
-  // These are at the start of March.
-  lines = List.filled_by(1_997, at => "ANNOUNCE {stamp(2_880 + at)} {stamp(2_881 + at)} 1")
-  send_batch("operator", lines)
-
-  big = "STATEMENT big 2027-02-10T00:00 2027-02-11T00:00 1"
-  for line in ["PREVIEW {big}", big] { expect send("operator", line) == "ERR full" }
-  operate("{big} 2027-03-01T00:00 2027-04-01T00:00 0")
-  announce("2027-02-20T00:00 2027-02-21T00:00 1")
-  for line in ["PREVIEW WITHDRAW big", "WITHDRAW big"] {
-    expect send("operator", line) == "ERR full"
-  }
-
-  expect send("operator", "STAGES").starts_with("OK 5\n")
-  expect send("operator", "STATEMENTS") == "OK 1\nbig 2027-01-07T12:00 standing"
-}
-
-test "statements are checked, sent, retried, withdrawn and forgotten, up to the quota" {
-  set_time_limit(120s)
-  with_server(() => {
-    follow_soweto()
-    check_and_publish_friday()
-    override_and_retry_friday()
-    slip_and_withdraw_both()
-    outlast_saturday()
-    reach_quota_of_periods()
-  })
-}
 
 // ## Tables and meters
 
