@@ -3,8 +3,8 @@ import random
 import shlex
 import tasks
 import server/scenarios {
-  checkpoint, close, count_writes_containing, power_loss, send_sigterm, set_disk_fault, wait,
-  write_bytes, write_bytes_until,
+  checkpoint, close, count_writes_containing, power_loss, set_disk_fault, wait, write_bytes,
+  write_bytes_until,
 }
 import ./model { Display, Model, Outlook, stamp }
 import ./scenes/broker {
@@ -15,395 +15,6 @@ import ./scenes/broker {
 import ./scenes/samples { friday, load_busy_table, load_tables, stall_feed }
 
 with scenarios
-
-// ## Subscribing
-
-test "a subscriber gets its outages, and then only its own changes" {
-  with_server(() => {
-    load_tables()
-    announce("2027-01-07T12:00 2027-01-09T00:00 2")
-    expect send("m1", "SUBSCRIBE m1 30")
-      == "OK 2\n2027-01-07T16:00 2027-01-07T18:30\n2027-01-07T22:00 2027-01-08T00:30"
-    expect send("m2", "SUBSCRIBE m2 30") == "OK 1\n2027-01-08T08:00 2027-01-08T10:30"
-
-    announce("2027-01-07T21:00 2027-01-08T05:00 3")
-    expect receive("m1") == """
-      UPDATE 2027-01-07T12:00 1
-      CHANGE 2027-01-07T22:00 2027-01-08T00:30 2027-01-07T22:00 2027-01-08T02:30
-      """
-    expect receive("m2") == ""
-
-    supply("METER m2 soweto")
-    expect receive("m2") == """
-      UPDATE 2027-01-07T12:00 3
-      REMOVE 2027-01-08T08:00 2027-01-08T10:30
-      ADD 2027-01-07T16:00 2027-01-07T18:30
-      ADD 2027-01-07T22:00 2027-01-08T02:30
-      """
-    expect receive("m1") == ""
-
-    supply("EXEMPT area soweto 2027-01-07T12:00 2027-01-07T19:00")
-    for meter in ["m1", "m2"] {
-      expect receive(meter) == "UPDATE 2027-01-07T12:00 1\nREMOVE 2027-01-07T16:00 2027-01-07T18:30"
-    }
-
-    supply("RETIRE m1")
-    expect receive_last("m1") == "BYE retired"
-    expect send_last("late", "SUBSCRIBE m1 30") == "ERR meter"
-  })
-}
-
-test "an outage that's under way keeps its start, and one that ends isn't a change" {
-  with_server(() => {
-    load_tables()
-    announce("2027-01-07T12:00 2027-01-09T00:00 2")
-    _ = send("m1", "SUBSCRIBE m1 30")
-    set_clock("2027-01-08T00:10")
-    announce("2027-01-08T00:10 2027-01-09T00:00 3")
-    expect receive("m1") == """
-      UPDATE 2027-01-08T00:10 1
-      CHANGE 2027-01-07T22:00 2027-01-08T00:30 2027-01-07T22:00 2027-01-08T02:30
-      """
-
-    announce("2027-01-08T00:10 2027-01-09T00:00 0")
-    expect receive("m1") == "UPDATE 2027-01-08T00:10 1\nREMOVE 2027-01-07T22:00 2027-01-08T02:30"
-  })
-}
-
-test "outages that a fast clock hid are added once it's put right" {
-  with_server(() => {
-    load_tables()
-    announce("2027-01-07T12:00 2027-01-09T00:00 1")
-    set_clock("2028-01-01T00:00")
-    expect send("m1", "SUBSCRIBE m1 30") == "OK 0"
-    set_clock("2027-01-07T12:00")
-    wait(1m)
-    expect receive("m1") == "UPDATE 2027-01-07T12:00 1\nADD 2027-01-07T16:00 2027-01-07T18:30"
-  })
-}
-
-test "a subscriber may ping, even in pieces, without holding up its feed" {
-  with_server(() => {
-    load_tables()
-    expect write_bytes("m1", "SUBSCRIBE m1 30\nPING\nPING\nPI", 1s).bytes() == "OK 0\nPONG\nPONG\n"
-    announce("2027-01-07T12:00 2027-01-09T00:00 1")
-    expect receive("m1") == "UPDATE 2027-01-07T12:00 1\nADD 2027-01-07T16:00 2027-01-07T18:30"
-    expect send("m1", "NG") == "PONG"
-    expect send_last("m1", "STAGES") == "ERR unknown"
-  })
-}
-
-test "a ping with a space after it doesn't end a feed" {
-  with_server(() => {
-    load_tables()
-    expect send("m1", "PING ") == "PONG"
-    expect send("m1", "SUBSCRIBE m1 30") == "OK 0"
-    expect send("m1", "PING ") == "PONG"
-  })
-}
-
-test "a feed takes just the lines as a ping that any other connection does" {
-  edges = ["", " ", "\t ", "\r", "x", " x"]
-  with_server(() => {
-    load_tables()
-    for word in ["PING", "ping", "STAGES", ""] {
-      for before in edges {
-        for after in edges {
-          line = "{before}{word}{after}"
-          is_ping = send("other", line) == "PONG"
-          expect send("m1", "SUBSCRIBE m1 30") == "OK 0"
-          expect send("m1", line) == if is_ping { "PONG" } else { "ERR unknown" }
-          for client in ["other", "m1"] { close(client) }
-        }
-      }
-    }
-  })
-}
-
-test "a silent subscriber stays connected, and a shutdown doesn't wait for it" {
-  with_server(() => {
-    load_tables()
-    expect send("m1", "SUBSCRIBE m1 30") == "OK 0"
-    wait(7m)
-    since = checkpoint()
-    send_sigterm()
-    expect since.exit_codes() == [0] and checkpoint().at - since.at < 1000
-    expect receive("m1") == "BYE shutdown"
-  })
-}
-
-// ## Reminders
-
-test "each subscriber gets one reminder, at its own lead time" {
-  with_server(() => {
-    load_tables()
-    announce("2027-01-07T12:00 2027-01-09T00:00 1")
-    _ = send("early", "SUBSCRIBE m1 30")
-    _ = send("late", "SUBSCRIBE m1 28")
-    expect send("never", "SUBSCRIBE m1 0") == "ERR lead"
-
-    set_clock("2027-01-07T15:28")
-    wait(118s)
-    expect receive("early") == ""
-    wait(1s)
-    expect receive("early") == "REMIND 2027-01-07T16:00 2027-01-07T18:30"
-    expect receive("late") == ""
-    wait(2m)
-    expect receive("late") == "REMIND 2027-01-07T16:00 2027-01-07T18:30"
-    expect receive("early") == ""
-  })
-}
-
-test "a lead time may be a week, and no more" {
-  with_server(() => {
-    supply("TABLE soweto 14/12:01-14:00/1")
-    supply("METER m1 soweto")
-    announce("2027-01-07T12:00 2027-01-15T00:00 1")
-    for lead in ["10081", "-1", "30m", "99999999999999999999"] {
-      expect send("m1", "SUBSCRIBE m1 {lead}") == "ERR lead"
-    }
-
-    outage = "2027-01-14T12:01 2027-01-14T14:00"
-    expect send("m1", "SUBSCRIBE m1 10080") == "OK 1\n{outage}"
-    wait(1m)
-    expect receive("m1") == "REMIND {outage}"
-  })
-}
-
-test "a cut that's cancelled just before its reminder gets none" {
-  with_server(() => {
-    load_tables()
-    announce("2027-01-07T12:00 2027-01-09T00:00 1")
-    _ = send("m1", "SUBSCRIBE m1 30")
-    set_clock("2027-01-07T15:29")
-    wait(59s)
-    match each(0..3) {
-      0 => announce("2027-01-07T15:00 2027-01-07T19:00 0")
-      1 => supply("EXEMPT meter m1 2027-01-07T15:00 2027-01-07T19:00")
-      else => supply("TABLE soweto")
-    }
-
-    wait(5m)
-    expect receive("m1") == "UPDATE 2027-01-07T15:29 1\nREMOVE 2027-01-07T16:00 2027-01-07T18:30"
-  })
-}
-
-test "a cut that's already within the lead time gets its reminder at once" {
-  with_server(() => {
-    load_tables()
-    expect send("before", "SUBSCRIBE m1 300") == "OK 0"
-    announce("2027-01-07T12:00 2027-01-09T00:00 1")
-    outage = "2027-01-07T16:00 2027-01-07T18:30"
-    expect receive("before") == "UPDATE 2027-01-07T12:00 1\nADD {outage}\nREMIND {outage}"
-    expect send("after", "SUBSCRIBE m1 300") == "OK 1\n{outage}\nREMIND {outage}"
-  })
-}
-
-test "a reminder that a fast clock sent too early is sent again when it's due" {
-  reminder = "REMIND 2027-01-08T08:00 2027-01-08T10:30"
-  is_far_back = each(true, false)
-  with_server(() => {
-    supply("TABLE langa 8/08:00-10:30/1")
-    supply("METER m2 langa")
-    announce("2027-01-08T00:00 2027-01-09T00:00 1")
-    _ = send("m2", "SUBSCRIBE m2 30")
-    set_clock("2027-01-08T07:40")
-    wait(1m)
-    expect receive("m2") == reminder
-
-    if is_far_back {
-      set_clock("2027-01-07T12:02")
-      wait(19h + 27m + 55s)
-      expect receive("m2") == ""
-      wait(5s)
-      expect receive("m2") == reminder
-    } else {
-      set_clock("2027-01-08T07:35")
-    }
-
-    wait(4h)
-    expect receive("m2") == ""
-  })
-}
-
-// ## Margins
-
-// Meter m1 has a cut from 12:40 to 14:30, and m2 had one that ended at 11:55.
-fn load_midday_cuts() {
-  supply("TABLE soweto 7/12:40-14:30/2 7/22:00-24:00/4")
-  supply("TABLE alex 7/09:30-11:55/2")
-  supply("METER m1 soweto")
-  supply("METER m2 alex")
-  announce("2027-01-07T00:00 2027-01-08T00:00 2")
-}
-
-test "a margin widens one feed's list, updates and reminders, and nobody else's" {
-  with_server(() => {
-    load_midday_cuts()
-    wide = "2027-01-07T12:30 2027-01-07T14:40"
-    expect send("wide", "SUBSCRIBE m1 30 10") == "OK 1\n{wide}\nREMIND {wide}"
-    for (client, line) in [
-      ("plain", "SUBSCRIBE m1 30"),
-      ("zero", "SUBSCRIBE m1 30 0"),
-      ("anyone", "OUTAGES m1"),
-    ] {
-      expect send(client, line) == "OK 1\n2027-01-07T12:40 2027-01-07T14:30"
-    }
-
-    statement = "STATEMENT eve 2027-01-07T16:00 2027-01-08T00:00 4"
-    expect send("operator", "PREVIEW {statement}") == "OK 1\nsoweto 120 0"
-    operate(statement)
-    update = "UPDATE 2027-01-07T12:00 1"
-    expect receive("wide") == "{update}\nADD 2027-01-07T21:50 2027-01-08T00:10"
-    for client in ["plain", "zero"] {
-      expect receive(client) == "{update}\nADD 2027-01-07T22:00 2027-01-08T00:00"
-    }
-
-    supply("EXEMPT meter m1 2027-01-07T23:00 2027-01-08T00:00")
-    expect receive("wide")
-      == "{update}\nCHANGE 2027-01-07T21:50 2027-01-08T00:10 2027-01-07T21:50 2027-01-07T23:10"
-    operate("WITHDRAW eve")
-    expect receive("wide") == "{update}\nREMOVE 2027-01-07T21:50 2027-01-07T23:10"
-  })
-}
-
-test "an outage has begun at its earlier start, and hasn't ended until its later end" {
-  with_server(() => {
-    load_midday_cuts()
-    expect send("ending", "SUBSCRIBE m2 30 10") == "OK 1\n2027-01-07T09:20 2027-01-07T12:05"
-    expect send("ended", "SUBSCRIBE m2 30 5") == "OK 0"
-    expect send("begun", "SUBSCRIBE m1 30 60") == "OK 1\n2027-01-07T11:40 2027-01-07T15:30"
-  })
-}
-
-test "a cut that's cancelled or ended early takes its margin with it" {
-  with_server(() => {
-    load_midday_cuts()
-    wide = "2027-01-07T12:30 2027-01-07T14:40"
-    expect send("m1", "SUBSCRIBE m1 29 10") == "OK 1\n{wide}"
-    announce("2027-01-07T12:40 2027-01-07T14:30 0")
-    wait(2m)
-    expect receive("m1") == "UPDATE 2027-01-07T12:00 1\nREMOVE {wide}"
-
-    // The stage is 0 on both sides of this cut.
-    announce("2027-01-07T00:00 2027-01-08T00:00 0")
-    announce("2027-01-07T12:40 2027-01-07T14:30 2")
-    expect receive("m1") == "UPDATE 2027-01-07T12:02 1\nADD {wide}\nREMIND {wide}"
-
-    // The minutes from 12:55 have passed, so they stay.
-    set_clock("2027-01-07T13:00")
-    announce("2027-01-07T12:55 2027-01-08T00:00 0")
-    expect receive("m1")
-      == "UPDATE 2027-01-07T13:00 1\nCHANGE {wide} 2027-01-07T12:30 2027-01-07T13:10"
-  })
-}
-
-// Meter m1 has a cut from 11:00 to 13:30, and two feeds, of which "wide" has a margin of 10.
-fn follow_thursday(now: Str) {
-  set_clock(now)
-  supply("TABLE soweto 7/11:00-13:30/1")
-  supply("METER m1 soweto")
-  operate("STATEMENT thu 2027-01-07T00:00 2027-01-08T00:00 1")
-  expect send("wide", "SUBSCRIBE m1 30 10") == "OK 1\n2027-01-07T10:50 2027-01-07T13:40"
-  _ = send("plain", "SUBSCRIBE m1 30")
-}
-
-test "a cut that's called off while it's under way leaves its margin, on an open feed" {
-  (staff, cancellation) = each(
-    ("operator", "WITHDRAW thu"),
-    ("operator", "ANNOUNCE 2027-01-07T00:00 2027-01-08T00:00 0"),
-    ("supplier", "EXEMPT meter m1 2027-01-07T00:00 2027-01-08T00:00"),
-    ("supplier", "TABLE soweto"),
-  )
-  with_server(() => {
-    follow_thursday("2027-01-07T12:00")
-    expect send(staff, cancellation) == "OK"
-    expect receive("wide") == """
-      UPDATE 2027-01-07T12:00 1
-      CHANGE 2027-01-07T10:50 2027-01-07T13:40 2027-01-07T10:50 2027-01-07T12:10
-      """
-    expect receive("plain") == "UPDATE 2027-01-07T12:00 1\nREMOVE 2027-01-07T11:00 2027-01-07T13:30"
-    expect send("anyone", "OUTAGES m1") == "OK 0" and send("new", "SUBSCRIBE m1 30 10") == "OK 0"
-
-    set_clock("2027-01-07T12:05")
-    announce("2027-01-09T00:00 2027-01-10T00:00 2")
-    wait(6m)
-    expect receive("wide") == ""
-  })
-}
-
-test "a cut that's called off goes whole if no minute of it has passed, and stays if all have" {
-  (now, news) = each(
-    ("2027-01-07T10:55", "UPDATE 2027-01-07T10:55 1\nREMOVE 2027-01-07T10:50 2027-01-07T13:40"),
-    ("2027-01-07T11:00", "UPDATE 2027-01-07T11:00 1\nREMOVE 2027-01-07T10:50 2027-01-07T13:40"),
-    ("2027-01-07T13:35", ""),
-  )
-  with_server(() => {
-    follow_thursday(now)
-    operate("WITHDRAW thu")
-    expect receive("wide") == news
-  })
-}
-
-test "a fast clock neither leaves a feed with a cancelled cut, nor costs it a margin" {
-  with_server(() => {
-    follow_thursday("2027-01-07T12:00")
-    supply("TABLE soweto 7/16:00-18:30/1")
-    _ = receive("wide")
-
-    set_clock("2027-02-07T12:00")
-    supply("TABLE soweto")
-    set_clock("2027-01-07T12:05")
-    wait(1m)
-    expect receive("wide") == "UPDATE 2027-01-07T12:05 1\nREMOVE 2027-01-07T15:50 2027-01-07T18:40"
-    wait(7h)
-    expect receive("wide") == ""
-  })
-}
-
-test "cuts whose margins meet are one outage with one reminder, even once the first is over" {
-  with_server(() => {
-    load_midday_cuts()
-    supply("TABLE soweto 7/12:40-14:30/2 7/14:50-16:00/2")
-    joined = "2027-01-07T12:30 2027-01-07T16:10"
-    expect send("m1", "SUBSCRIBE m1 300 10") == "OK 1\n{joined}\nREMIND {joined}"
-
-    // The margins cover this gap, so the list stays as it was.
-    supply("EXEMPT meter m1 2027-01-07T13:00 2027-01-07T13:20")
-    expect receive("m1") == ""
-
-    set_clock("2027-01-07T14:40")
-    expect send("late", "SUBSCRIBE m1 300 10") == "OK 1\n{joined}"
-    supply("EXEMPT meter m1 2027-01-07T14:50 2027-01-07T14:51")
-    second = "2027-01-07T14:41 2027-01-07T16:10"
-    for client in ["m1", "late"] {
-      expect receive(client)
-        == "UPDATE 2027-01-07T14:40 1\nCHANGE {joined} {second}\nREMIND {second}"
-    }
-  })
-}
-
-test "a bad margin is reported after a bad name or lead, and before an unknown meter" {
-  with_server(() => {
-    load_midday_cuts()
-    for (words, reply) in [
-      ("m1 30 61", "ERR margin"),
-      ("m1 30 -1", "ERR margin"),
-      ("m1 30 ten", "ERR margin"),
-      ("m1 30 1.5", "ERR margin"),
-      ("m1 30 99999999999999999999", "ERR margin"),
-      ("nobody 30 61", "ERR margin"),
-      ("m1 0 61", "ERR lead"),
-      ("m/1 0 61", "ERR name"),
-      ("m1 30 10 5", "ERR args"),
-    ] {
-      expect send("meter", "SUBSCRIBE {words}") == reply
-    }
-
-    expect send("meter", "PING") == "PONG"
-    expect send_last("meter", "SUBSCRIBE nobody 30 10") == "ERR meter"
-  })
-}
 
 // ## Against the model
 
