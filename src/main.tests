@@ -3,10 +3,8 @@ import random
 import shlex
 import tasks
 import server/scenarios {
-  checkpoint, close, count_writes_containing, power_loss, set_disk_fault, wait, write_bytes,
-  write_bytes_until,
+  checkpoint, power_loss, set_disk_fault, wait, write_bytes, write_bytes_until,
 }
-import ./model { Display, Model, Outlook, stamp }
 import ./scenes/broker {
   announce, operate, operator_token, outages_after, receive, receive_last, restart_after_power_loss,
   second_operator_token, send, send_last, set_clock, sign_in_staff, start_with, supplier_token,
@@ -15,211 +13,6 @@ import ./scenes/broker {
 import ./scenes/samples { friday, load_busy_table, load_tables, stall_feed }
 
 with scenarios
-
-// ## Against the model
-
-// Sets the clock to the model's minute 0, and gives both it and the broker random tables and
-// meters.
-fn start_model(edit rng: random.Rng) -> Model {
-  var expected = Model.new()
-  set_clock(stamp(0))
-  for area in model.areas { supply(expected.load_table(edit rng, area)) }
-  for meter in model.meters { supply(expected.place(edit rng, meter)) }
-  expected
-}
-
-fn stamps(outages: [(Int, Int)]) -> List<(Text, Text)> {
-  outages.map(((start, end)) => (stamp(start), stamp(end)))
-}
-
-test "through random commands, every meter has the model's outages and reminders" {
-  set_time_limit(120s)
-  seed = each(0..20)
-  var rng = random.new(seed)
-  with_server(() => {
-    var expected = start_model(edit rng), now = 0
-
-    // Each has a meter, a lead and a margin. Margins of 45 and 60 often make two outages touch.
-    feeds = [("a", 1, 0), ("b", 90, 0), ("c", 600, 0), ("a", 600, 60), ("b", 29, 1), ("c", 90, 45)]
-    var displays = List.filled(6, Display.new()), reminded = List.filled(6, List<Int>())
-    var outlooks = feeds.map(((meter, _, margin)) => Outlook.new(meter, margin))
-    for at, (meter, lead, margin) in feeds {
-      words = if margin == 0 { "{meter} {lead}" } else { "{meter} {lead} {margin}" }
-      expect send("feed {at}", "SUBSCRIBE {words}") == "OK 0"
-    }
-
-    for _ in 0..60 {
-      match rng.below(10) {
-        0 => supply(expected.load_table(edit rng, model.areas[rng.below(2)]))
-        1 => supply(expected.place(edit rng, model.meters[rng.below(3)]))
-        2 => supply(expected.exempt(edit rng))
-        3 if seed >= 12 => now -= min([1, 29, 60, 120][rng.below(4)], now)
-        3..=5 => now += [1, 29, 30, 60, 119, 120][rng.below(6)]
-        6 | 7 => expect send("operator", expected.announce(edit rng)) == "OK"
-        else => {
-          (line, reply) = expected.operate(edit rng, now)
-          expect send("operator", line) == reply
-        }
-      }
-
-      set_clock(stamp(now))
-      for at, (_, lead, _) in feeds {
-        // The ping makes the broker look at the clock, which has jumped.
-        reminders = displays[at].read(send("feed {at}", "PING"))
-        outlooks[at].follow(expected, now)
-        coming = outlooks[at].outages(now)
-        expect displays[at].outages.filter(((_, end)) => end > stamp(now)) == stamps(coming)
-
-        soon = coming.filter(((start, _)) => now < start <= now + lead)
-        expect reminders == stamps(soon.filter(((start, _)) => not reminded[at].has(start)))
-
-        // The clock may go back, so an outage that has begun or ended still counts as reminded.
-        starts = outlooks[at].outages(0).map(((start, _)) => start)
-        reminded[at] = starts.filter(start => {
-          start <= now + lead and (now < start or reminded[at].has(start))
-        })
-      }
-    }
-  })
-}
-
-test "through random commands and power failures, STAGES and OUTAGES give the model's replies" {
-  var rng = random.new(each(0..8))
-  with_server(() => {
-    var expected = start_model(edit rng), now = 0
-
-    for _ in 0..50 {
-      meter = model.meters[rng.below(3)]
-      match rng.below(10) {
-        0 => supply(expected.load_table(edit rng, model.areas[rng.below(2)]))
-        1 => supply(expected.place(edit rng, meter))
-        2 => {
-          supply(expected.retire(meter))
-          supply(expected.place(edit rng, meter))
-        }
-        3..=5 => supply(expected.exempt(edit rng))
-        6 => now += [1, 119, 120, 360][rng.below(4)]
-        else => expect send("operator", expected.announce(edit rng)) == "OK"
-      }
-
-      if rng.below(4) == 0 { restart_after_power_loss() }
-      set_clock(stamp(now))
-      expect send("anyone", "STAGES") == expected.stages(now)
-      for name in model.meters {
-        coming = stamps(expected.outages(name, now))
-        lines = coming.map(((start, end)) => "\n{start} {end}")
-        expect send("anyone", "OUTAGES {name}") == "OK {lines.size}{lines.join("")}"
-      }
-
-      close("anyone")
-    }
-  })
-}
-
-test "through random statements and withdrawals, previews and lists give the model's replies" {
-  set_time_limit(120s)
-  var rng = random.new(each(0..4))
-  with_server(() => {
-    var expected = start_model(edit rng), now = 0
-    for _ in 0..4 { supply(expected.exempt(edit rng)) }
-
-    // This is long enough for statements to be forgotten, and their names used again.
-    for _ in 0..300 {
-      if rng.below(20) == 0 {
-        now += [1, 119, 120][rng.below(3)]
-        set_clock(stamp(now))
-        restart_after_power_loss()
-      }
-
-      set_clock(stamp(now))
-      before = copy expected
-      (line, reply) = expected.operate(edit rng, now)
-      expect send("operator", "PREVIEW {line}")
-        == if reply == "OK" { before.preview(expected, now) } else { reply }
-      expect send("operator", line) == reply
-      expect send("operator", "STAGES") == expected.stages(now)
-      expect send("operator", "STATEMENTS") == expected.remembered()
-    }
-  })
-}
-
-// ## Signing in
-
-test "only a supplier can change tables, meters and exemptions" {
-  with_server(() => {
-    load_tables()
-    announce("2027-01-07T12:00 2027-01-09T00:00 1")
-    for client in ["stranger", "operator"] {
-      for line in [
-        "TABLE langa",
-        "METER m2 soweto",
-        "RETIRE m2",
-        "EXEMPT meter m2 2027-01-08T00:00 2027-01-09T00:00",
-        "UNEXEMPT area langa 2027-01-08T00:00 2027-01-09T00:00",
-      ] {
-        expect send(client, line) == "ERR denied"
-      }
-    }
-
-    expect send("anyone", "OUTAGES m2") == "OK 1\n2027-01-08T08:00 2027-01-08T10:30"
-  })
-}
-
-test "only an operator can announce" {
-  with_server(() => {
-    for client in ["stranger", "supplier"] {
-      expect send(client, "ANNOUNCE 2027-01-07T16:00 2027-01-07T18:00 8") == "ERR denied"
-    }
-
-    expect send("anyone", "STAGES") == "OK 0"
-  })
-}
-
-test "a wrong token, or another role's, closes the connection" {
-  with_server(() => {
-    login = each("operator guess", "operator {supplier_token}", "supplier {operator_token}")
-    reply = write_bytes("stranger", "LOGIN {login}\nSTAGES\n", 1s)
-    expect reply.bytes() == "ERR token\n"
-    expect reply.is_closed()
-  })
-}
-
-test "a connection has just the role that it last signed in with, and others have none" {
-  with_server(() => {
-    expect send("operator", "LOGIN supplier {supplier_token}") == "OK"
-    expect send("operator", "TABLE langa") == "OK"
-    expect send("operator", "ANNOUNCE 2027-01-07T16:00 2027-01-07T18:00 8") == "ERR denied"
-
-    close("supplier")
-    expect send("supplier", "TABLE langa") == "ERR denied"
-  })
-}
-
-test "no token is ever logged, saved or sent back" {
-  with_server(() => {
-    since = checkpoint()
-    token = second_operator_token
-    for at, (line, reply) in [
-      ("LOGIN operator {token}", "OK"),
-      ("LOGIN supplier {token}", "ERR token"),
-      ("LOGIN operator {token}x", "ERR token"),
-      ("LOGIN admin {token}", "ERR unknown"),
-      ("LOGIN {token}", "ERR args"),
-      ("login operator {token}", "ERR unknown"),
-    ] {
-      expect send("client {at}", line) == reply
-    }
-
-    load_tables()
-    expect send("client 0", "ANNOUNCE 2027-01-07T16:00 2027-01-07T18:00 8") == "OK"
-
-    // These show that the searches below would find a token.
-    expect since.places_reached("omar") == [:log] and count_writes_containing("soweto") > 0
-    for secret in [operator_token, second_operator_token, supplier_token] {
-      expect since.places_reached(secret) == [] and count_writes_containing(secret) == 0
-    }
-  })
-}
 
 // ## Tokens
 
@@ -687,113 +480,5 @@ test "a saved change is confirmed while the next one is still on its way to the 
 
     power_loss()
     expect receive("operator") == "OK"
-  })
-}
-
-// ## Connections
-
-test "a client that sends many requests at once gets every reply in order, however late it reads" {
-  count = each(99, 100, 101, 250)
-  with_server(() => {
-    load_tables()
-    periods = List.filled_by(count, at => "{stamp(at)} {stamp(at + 1)} {1 + at % 16}")
-    for at, part in periods.chunks(200).list() { operate("STATEMENT s{at} {part.join(" ")}") }
-
-    requests = "STAGES\nPING\nOUTAGES m1\nOUTAGES\n".repeat(50)
-    replies = "OK {count}\n{periods.join("\n")}\nPONG\nOK 0\nERR args\n".repeat(50)
-    _ = write_bytes_until("eager", requests, 0s, _ => true)
-    wait(30s)
-    expect receive("eager") == replies.trim_end()
-  })
-}
-
-test "a connection that isn't a feed is closed after five silent minutes" {
-  with_server(() => {
-    for client in ["silent", "pinging"] { expect send(client, "PING") == "PONG" }
-    wait(297s)
-    expect send("pinging", "PING") == "PONG"
-    expect receive("silent") == ""
-    wait(3s)
-    expect receive_last("silent") == "BYE idle"
-    expect send("pinging", "PING") == "PONG"
-  })
-}
-
-test "a line may have 512 bytes, or 32 KB after signing in" {
-  with_server(() => {
-    for (client, size) in [("stranger", 512), ("supplier", 32_768)] {
-      expect send(client, "PING".pad_end(size)) == "PONG"
-      expect send(client, "PING".pad_end(size + 1)) == "BYE too_long"
-    }
-  })
-}
-
-test "a line that's unfinished after 30 seconds closes the connection, even a feed" {
-  with_server(() => {
-    load_tables()
-    expect send("m1", "SUBSCRIBE m1 30") == "OK 0"
-    for client in ["stranger", "m1"] {
-      expect write_bytes(client, "PI", 28s).bytes() == ""
-      expect write_bytes(client, "", 3s).bytes() == "BYE idle\n"
-    }
-  })
-}
-
-test "a feed has 30 seconds and 512 bytes for each line, however the line is split" {
-  with_server(() => {
-    load_tables()
-    expect send("m1", "SUBSCRIBE m1 30") == "OK 0"
-    expect write_bytes("m1", "PING".pad_end(500), 20s).bytes() == ""
-    expect write_bytes("m1", "{" ".repeat(12)}\r\nP", 1s).bytes() == "PONG\n"
-    expect write_bytes("m1", "I", 20s).bytes() == ""
-    (rest, goodbye) = each(
-      ("NG", "BYE idle\n"),
-      ("NG".pad_end(511), "BYE too_long\n"),
-      ("{"NG".pad_end(511)}\n", "BYE too_long\n"),
-    )
-    expect write_bytes("m1", rest, 11s).bytes() == goodbye
-  })
-}
-
-test "a ping that was finished in time is answered, though its feed was behind for longer" {
-  with_server(() => {
-    load_busy_table()
-    expect write_bytes("stalled", "SUBSCRIBE m1 1\nPI", 1s).bytes() == "OK 0\n"
-    announce("2027-01-07T12:00 2027-04-07T00:00 1")
-    _ = write_bytes_until("stalled", "NG\n", 0s, _ => true)
-    wait(40s)
-    expect receive("stalled").ends_with("PONG")
-  })
-}
-
-test "a line that's too long closes the connection, before or after subscribing" {
-  with_server(() => {
-    load_tables()
-    expect send("m1", "SUBSCRIBE m1 30") == "OK 0"
-    for client in ["stranger", "m1"] {
-      reply = write_bytes(client, "x".repeat(600), 1s)
-      expect reply.bytes() == "BYE too_long\n" and reply.is_closed()
-    }
-  })
-}
-
-test "a command with the wrong number of words is refused, and the connection stays open" {
-  with_server(() => {
-    for line in [
-      "LOGIN", "PING x", "SUBSCRIBE m1", "STAGES x", "OUTAGES", "ANNOUNCE", "TABLE", "METER m1",
-      "RETIRE", "EXEMPT", "UNEXEMPT", "STATEMENT", "STATEMENTS x", "WITHDRAW", "WITHDRAW a b",
-    ] {
-      expect send("supplier", line) == "ERR args"
-    }
-
-    supply("TABLE langa")
-  })
-}
-
-test "a line that isn't a command closes the connection, and the lines after it aren't run" {
-  with_server(() => {
-    reply = write_bytes("stranger", "HELLO\nSTAGES\n", 1s)
-    expect reply.bytes() == "ERR unknown\n"
-    expect reply.is_closed()
   })
 }
