@@ -92,3 +92,12 @@ test "a role may have no tokens" {
     expect send_last("supplier", "LOGIN supplier {supplier_token}") == "ERR token"
   })
 }
+
+test "a token of 497 bytes fits in a new connection's LOGIN, and one of 498 doesn't" {
+  (longest, too_long) = ("a".repeat(497), "b".repeat(498))
+  with_server_stopped(() => {
+    start_with("olga:{longest},omar:{too_long}", `{}`)
+    expect send("olga", "LOGIN operator {longest}") == "OK"
+    expect send_last("omar", "LOGIN operator {too_long}") == "BYE too_long"
+  })
+}

@@ -1,6 +1,7 @@
 // Plain announcements, and the stages that they leave.
 import server/scenarios { checkpoint, power_loss, set_disk_fault, start }
-import ./broker { announce, second_operator_token, send, set_clock, with_server }
+import ../model { stamp }
+import ./broker { announce, second_operator_token, send, send_batch, set_clock, with_server }
 
 with scenarios
 
@@ -38,6 +39,21 @@ test "a bad announcement is refused, and changes nothing" {
 
     expect send("anyone", "STAGES") == "OK 0"
     announce("2026-12-31T12:00 2027-04-07T12:00 16")
+  })
+}
+
+test "at the quota, stage 0 is refused if it splits a period, and not if it shortens one" {
+  set_time_limit(120s)
+  with_server(() => {
+    announce("2027-01-10T00:00 2027-01-13T00:00 2")
+
+    // These are at the start of March.
+    lines = List.filled_by(1_999, at => "ANNOUNCE {stamp(2_880 + at)} {stamp(2_881 + at)} 1")
+    send_batch("operator", lines)
+
+    expect send("operator", "ANNOUNCE 2027-01-11T00:00 2027-01-12T00:00 0") == "ERR full"
+    announce("2027-01-11T00:00 2027-01-13T00:00 0")
+    expect send("anyone", "STAGES").starts_with("OK 2000\n2027-01-10T00:00 2027-01-11T00:00 2\n")
   })
 }
 

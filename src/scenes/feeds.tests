@@ -57,6 +57,25 @@ test "an outage that's under way keeps its start, and one that ends isn't a chan
   })
 }
 
+test "an outage that's under way is removed and added again when it's joined to a later one" {
+  with_server(() => {
+    supply("TABLE soweto 7/11:00-12:30/1 7/13:00-14:00/1 7/12:30-13:00/2")
+    supply("METER m1 soweto")
+    announce("2027-01-07T00:00 2027-01-08T00:00 1")
+    _ = send("m1", "SUBSCRIBE m1 30")
+
+    announce("2027-01-07T12:00 2027-01-08T00:00 2")
+    expect receive("m1") == """
+      UPDATE 2027-01-07T12:00 3
+      REMOVE 2027-01-07T11:00 2027-01-07T12:30
+      REMOVE 2027-01-07T13:00 2027-01-07T14:00
+      ADD 2027-01-07T11:00 2027-01-07T14:00
+      """
+    wait(3h)
+    expect receive("m1") == ""
+  })
+}
+
 test "outages that a fast clock hid are added once it's put right" {
   with_server(() => {
     load_tables()

@@ -62,6 +62,20 @@ test "an outage has begun at its earlier start, and hasn't ended until its later
   })
 }
 
+test "a margin costs the reminder if the wider outage has begun when it's announced" {
+  with_server(() => {
+    supply("TABLE soweto 7/12:20-14:00/1")
+    supply("METER m1 soweto")
+    expect send("coming", "SUBSCRIBE m1 30 19") == "OK 0"
+    expect send("begun", "SUBSCRIBE m1 30 20") == "OK 0"
+
+    announce("2027-01-07T12:00 2027-01-08T00:00 1")
+    outage = "2027-01-07T12:01 2027-01-07T14:19"
+    expect receive("coming") == "UPDATE 2027-01-07T12:00 1\nADD {outage}\nREMIND {outage}"
+    expect receive("begun") == "UPDATE 2027-01-07T12:00 1\nADD 2027-01-07T12:00 2027-01-07T14:20"
+  })
+}
+
 test "a cut that's cancelled or ended early takes its margin with it" {
   with_server(() => {
     load_midday_cuts()
@@ -118,6 +132,26 @@ test "a cut that's called off goes whole if no minute of it has passed, and stay
     follow_thursday(now)
     operate("WITHDRAW thu")
     expect receive("wide") == news
+  })
+}
+
+test "a meter that moves during a cut keeps its passed minutes, on an open feed with a margin" {
+  with_server(() => {
+    follow_thursday("2027-01-07T12:00")
+    supply("TABLE alex 7/12:15-13:00/1")
+    supply("METER m1 alex")
+    expect receive("wide") == """
+      UPDATE 2027-01-07T12:00 1
+      CHANGE 2027-01-07T10:50 2027-01-07T13:40 2027-01-07T10:50 2027-01-07T13:10
+      """
+    expect receive("plain") == """
+      UPDATE 2027-01-07T12:00 1
+      CHANGE 2027-01-07T11:00 2027-01-07T13:30 2027-01-07T12:15 2027-01-07T13:00
+      REMIND 2027-01-07T12:15 2027-01-07T13:00
+      """
+
+    outage = "2027-01-07T12:05 2027-01-07T13:10"
+    expect send("new", "SUBSCRIBE m1 30 10") == "OK 1\n{outage}\nREMIND {outage}"
   })
 }
 

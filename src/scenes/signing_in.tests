@@ -1,7 +1,7 @@
 // What each role may do, and that tokens stay secret.
 import server/scenarios { checkpoint, close, count_writes_containing, write_bytes }
 import ./broker {
-  announce, operator_token, second_operator_token, send, supplier_token, with_server,
+  announce, operator_token, second_operator_token, send, send_last, supplier_token, with_server,
 }
 import ./samples { load_tables }
 
@@ -54,6 +54,17 @@ test "a connection has just the role that it last signed in with, and others hav
 
     close("supplier")
     expect send("supplier", "TABLE langa") == "ERR denied"
+  })
+}
+
+test "staff who subscribe have just a meter's rights, and a meter's limit on a line" {
+  with_server(() => {
+    load_tables()
+    for client in ["supplier", "operator"] { expect send(client, "SUBSCRIBE m1 30") == "OK 0" }
+    expect send("supplier", "PING".pad_end(512)) == "PONG"
+    expect send_last("supplier", "PING".pad_end(513)) == "BYE too_long"
+    expect send_last("operator", "ANNOUNCE 2027-01-07T12:00 2027-01-08T00:00 1") == "ERR unknown"
+    expect send("anyone", "STAGES") == "OK 0"
   })
 }
 
