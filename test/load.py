@@ -6,21 +6,20 @@ PROGRAM is the program, PORT is a free port, and SUBSCRIBERS may say how many me
 import os
 import random
 import resource
-import socket
 import subprocess
 import time
 from collections import Counter
 from contextlib import contextmanager
-from datetime import datetime, timedelta, timezone
 from pathlib import Path
 
-PORT = int(os.environ["PORT"])
+from harness import (
+    DAY, SETTINGS, TOKENS, Client, broker, command_line, ordinary_table, send_longest_statements,
+    span, table,
+)
+
 SUBSCRIBERS = int(os.environ.get("SUBSCRIBERS", 500))
-TOKENS = {"operator": "operator-0123456789abcdef", "supplier": "supplier-0123456789abcdef"}
-SETTINGS = os.environ | {f"{role.upper()}_TOKENS": f"test:{token}" for role, token in TOKENS.items()}
 FOLDER = "store"
 FEW_FILES = 256  # A broker with this many file descriptors has room for 160 connections.
-DAY = 1440
 
 # What each member of a crowd sends, for each way that a client other than working staff can stay.
 CROWDS = [
@@ -43,74 +42,6 @@ ENTRANCES = {
     "stranger": "PING",
 }
 
-# Everything happens from the day after tomorrow, so no outage begins during the run.
-FIRST_DAY = datetime.now(timezone(timedelta(hours=2))).replace(hour=0, minute=0) + timedelta(days=2)
-
-
-def span(start, end):
-    return " ".join(f"{FIRST_DAY + timedelta(minutes=at):%Y-%m-%dT%H:%M}" for at in (start, end))
-
-
-def table(area, slots):
-    return f"TABLE {area} " + " ".join(f"{day}/{slot}" for day in range(1, 32) for slot in slots)
-
-
-class Client:
-    def __init__(self, role=None):
-        self.socket = socket.create_connection(("127.0.0.1", PORT), timeout=60)
-        self.input = self.socket.makefile()
-        if role:
-            self.run(f"LOGIN {role} {TOKENS[role]}")
-
-    def send(self, *lines):
-        self.socket.sendall("".join(line + "\n" for line in lines).encode())
-
-    def close(self):
-        self.input.close()
-        self.socket.close()
-
-    def leave(self):
-        """Closes the connection, and waits for the broker to do the same."""
-        self.socket.shutdown(socket.SHUT_WR)
-        self.input.read()
-        self.close()
-
-    def line(self):
-        return self.input.readline().rstrip("\n")
-
-    def run(self, *commands):
-        self.send(*commands)
-        for command in commands:
-            reply = self.line()
-            assert reply == "OK", (command[:80], reply)
-
-    def listing(self, word):
-        header = self.line().split()
-        assert header[0] == word, header
-        return [self.line() for _ in range(int(header[-1]))]
-
-
-def command_line(folder):
-    return [os.environ["PROGRAM"], "--listen", f"127.0.0.1:{PORT}", "--data", folder]
-
-
-@contextmanager
-def broker(folder=FOLDER, preexec_fn=None, settings=SETTINGS, log=None):
-    process = subprocess.Popen(
-        command_line(folder),
-        env=settings,
-        stdout=subprocess.PIPE,
-        stderr=log,
-        umask=0,
-        preexec_fn=preexec_fn,
-    )
-    try:
-        assert process.stdout.readline().startswith(b"listening on")
-        yield process
-    finally:
-        process.kill()
-        process.wait()
-
 
 @contextmanager
 def timed(what):
@@ -120,7 +51,7 @@ def timed(what):
 
 
 def subscribe_many(operator, supplier):
-    supplier.run(table("town", ["06:00-08:30/1", "14:00-16:30/2", "22:00-00:30/3"]))
+    supplier.run(ordinary_table("town"))
     with timed(f"placing {SUBSCRIBERS} meters"):
         supplier.run(*(f"METER m{n} town" for n in range(SUBSCRIBERS)))
     meters = []
@@ -155,15 +86,6 @@ def fill_quotas(operator, supplier):
                 minutes = (at * 60 + offset for at in range(1000))
                 supplier.run(*(f"EXEMPT {kind} {name} {span(at, at + 5)}" for at in minutes))
     return [span(at * 30 + (5 if at < 2000 else 0), at * 30 + 20) for at in range(88 * 48)]
-
-
-def fill_history(operator):
-    """Sends 100 statements of 200 periods, which leave 2,000 in force and change no outage."""
-    with timed("100 of the longest statements"):
-        for n in range(100):
-            hours = ((n * 200 + at) % 1999 for at in range(200))
-            periods = " ".join(f"{span(at * 60, at * 60 + 60)} {10 + n % 7}" for at in hours)
-            operator.run(f"STATEMENT {n:064} {periods}")
 
 
 def check_preview(operator, supplier, outages):
@@ -318,17 +240,18 @@ def check_any_order(seed):
 
 
 def main():
-    with broker():
+    with broker(FOLDER):
         check_second_broker()
         check_short_token()
         operator, supplier = Client("operator"), Client("supplier")
         for meter in subscribe_many(operator, supplier):
             meter.close()
         outages = fill_quotas(operator, supplier)
-        fill_history(operator)
+        with timed("100 of the longest statements"):
+            send_longest_statements(operator, hours=1999)  # They change no outage.
         check_preview(operator, supplier, outages)
 
-    with broker() as process:  # The first one was killed.
+    with broker(FOLDER) as process:  # The first one was killed.
         comb, dark = Client(), Client()
         with timed("the most outages"):
             comb.send("SUBSCRIBE comb 30")

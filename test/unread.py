@@ -1,8 +1,5 @@
 #!/usr/bin/env python3
-"""Cancels a cut while the built broker, with little memory, is full of clients that don't read.
-
-PROGRAM is the program, and PORT is a free port.
-"""
+"""Cancels a cut while the built broker, with little memory, is full of clients that don't read."""
 import os
 import resource
 import shutil
@@ -10,10 +7,11 @@ import time
 from contextlib import contextmanager, suppress
 from pathlib import Path
 
-from load import Client, DAY, SETTINGS, TOKENS, broker, span, table
+from harness import (
+    DAY, SETTINGS, TOKENS, Client, broker, ordinary_table, send_longest_statements, span,
+)
 
 FILES_NEEDED = 4096
-ORDINARY_TABLE = table("a", ["06:00-08:30/1", "14:00-16:30/2", "22:00-00:30/3"])
 SUBSCRIBE = "SUBSCRIBE m 10080 10\n"
 
 # The writes of the nth member of each crowd. Most ask for more replies than the network can hold.
@@ -39,7 +37,7 @@ def small_broker(folder, memory):
 
 def announce_days(days):
     supplier, operator = Client("supplier"), Client("operator")
-    supplier.run(ORDINARY_TABLE, "METER m a")
+    supplier.run(ordinary_table("a"), "METER m a")
     supplier.close()
     operator.run(f"ANNOUNCE {span(0, days * DAY)} 4")
     return operator
@@ -102,10 +100,7 @@ def save_longest_lists(folder):
     """Saves 88 days of cuts in 1,999 periods, and 100 of the longest statements."""
     with small_broker(folder, "64M"):
         operator = announce_days(88)
-        for n in range(100):
-            hours = ((n * 200 + at) % 1998 for at in range(200))
-            periods = " ".join(f"{span(at * 60, at * 60 + 60)} {10 + n % 7}" for at in hours)
-            operator.run(f"STATEMENT {n:064} {periods}")
+        send_longest_statements(operator, hours=1998)
         operator.close()
 
 
