@@ -12,10 +12,11 @@ from harness import (
 )
 
 FILES_NEEDED = 4096
+FEEDS = 20  # that read what they're sent
 SUBSCRIBE = "SUBSCRIBE m 10080 10\n"
 
 # The writes of the nth member of each crowd. Most ask for more replies than the network can hold.
-CROWDS = {
+FLOODS = {
     "outages": lambda n: ["OUTAGES m\n" * 1000],
     "stages": lambda n: ["STAGES\n" * 1000],
     "statements": lambda n: ["STATEMENTS\n" * 1000],
@@ -44,7 +45,7 @@ def announce_days(days):
 
 
 def open_feeds(days):
-    feeds = [Client() for _ in range(20)]
+    feeds = [Client() for _ in range(FEEDS)]
     for feed in feeds:
         feed.send("SUBSCRIBE m 30")
         assert len(feed.listing("OK")) == 3 * days + 1
@@ -114,29 +115,32 @@ def wait_until_quiet(process):
         time.sleep(0.2)
 
 
-def check_crowd(saved, name):
+def take_every_seat(process, flood):
     """The crowd takes every connection that a meter could have, of the 512 that 64 MB gives."""
-    with small_broker(shutil.copytree(saved, name), "64M") as process:
-        feeds, operator = open_feeds(88), Client("operator")
-        crowd = [Client() for _ in range(512 - 16 - len(feeds))]
-        for texts in zip(*map(CROWDS[name], range(len(crowd)))):
-            for client, text in zip(crowd, texts):
-                send_without_waiting(client, text)
-            wait_until_quiet(process)
-        check_cancellation(operator, feeds)
-        for client in crowd + feeds + [operator]:
-            client.close()
-
-
-def check_rush(saved, name):
-    """More clients come at once than the broker has room for, and each sends all that it has."""
-    with small_broker(shutil.copytree(saved, f"rush of {name}"), "64M") as process:
-        feeds, operator = open_feeds(88), Client("operator")
-        crowd = []
-        for n in range(600):
-            crowd.append(Client())
-            send_without_waiting(crowd[-1], "".join(CROWDS[name](n)))
+    crowd = [Client() for _ in range(512 - 16 - FEEDS)]
+    for texts in zip(*map(flood, range(len(crowd)))):
+        for client, text in zip(crowd, texts):
+            send_without_waiting(client, text)
         wait_until_quiet(process)
+    return crowd
+
+
+def rush_in(process, flood):
+    """More clients come at once than the broker has room for, and each sends all that it has."""
+    crowd = []
+    for n in range(600):
+        crowd.append(Client())
+        send_without_waiting(crowd[-1], "".join(flood(n)))
+    wait_until_quiet(process)
+    return crowd
+
+
+def check_crowd(saved, name, arrive):
+    title = f"{name} ({arrive.__name__})"
+    print(f"a crowd of {title}", flush=True)
+    with small_broker(shutil.copytree(saved, title), "64M") as process:
+        feeds, operator = open_feeds(88), Client("operator")
+        crowd = arrive(process, FLOODS[name])
         check_cancellation(operator, feeds)
         for client in crowd + feeds + [operator]:
             client.close()
@@ -153,11 +157,11 @@ def main():
         check_two_thousand_strangers(days)
 
     save_longest_lists("longest")
-    for name in CROWDS:
-        print(f"a crowd of {name}", flush=True)
-        check_crowd("longest", name)
+    for name in FLOODS:
+        check_crowd("longest", name, take_every_seat)
     for name in ["pinging feeds", "suppliers"]:
-        check_rush("longest", name)
+        check_crowd("longest", name, rush_in)
 
 
-main()
+if __name__ == "__main__":
+    main()
