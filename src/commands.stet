@@ -4,9 +4,10 @@ import server/saved_state
 import server/store
 import ./access { Role, Staff }
 import ./calendar { Minute }
-import ./history { is_recent, last_stage }
+import ./history { last_stage }
 import ./names { Name }
 import ./preview { Impact }
+import ./retention { is_recent }
 import ./rotation { Rotation }
 import ./spans { Span }
 import ./stages { ActiveStage, Period, reaches, Stage }

@@ -1,13 +1,12 @@
 // The latest changes to the stages, which are kept so that a statement isn't applied twice, and
 // can be withdrawn. A withdrawal works the stages out again from these.
 import server/store
-import ./calendar { Minute, minutes_per_day }
+import ./calendar { Minute }
 import ./names { Name }
 import ./rejection { Rejection }
-import ./spans { Span }
+import ./retention { distant_past, is_recent }
 import ./stages { ActiveStage, Period, reaches, Stage, Stages }
 
-pub const past_kept = 7 * minutes_per_day
 const max_announcements = 100
 
 pub type Kind =
@@ -18,14 +17,6 @@ pub type Kind =
 
 // One accepted change to the stages. Its periods are as they were sent.
 pub data Entry { kind: Kind, time: Minute, periods: List<Period> }
-
-// Claims have README.md's numbers in them, and not the constants that they're meant to check.
-pub spec fn is_recent(minute: Int, now: Minute) -> Bool { minute >= now - 7 * 24 * 60 }
-
-// The minutes that can be forgotten. More recent ones say when an outage that's under way began.
-pub fn distant_past(now: Minute) -> Span? {
-  if now > past_kept { Span { start: 0, end: now - past_kept } } else { none }
-}
 
 // Returns none unless it's a statement.
 pub fn Entry.name(self) -> Name? {

@@ -3,12 +3,11 @@
 import server/saved_state
 import server/store
 import ./calendar { Minute, minutes_per_day }
-import ./history {
-  distant_past, Entry, History, is_recent, last_hundred, last_stage, past_kept, reaches_with,
-}
+import ./history { Entry, History, last_hundred, last_stage, reaches_with }
 import ./names { Name }
 import ./preview { Impact }
 import ./rejection { Rejection }
+import ./retention { distant_past, is_recent, past_kept }
 import ./rotation { Rotation }
 import ./spans { covers, Span, Spans }
 import ./stages { ActiveStage, Period, reaches, Stage, Stages }
