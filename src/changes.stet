@@ -13,7 +13,7 @@ pub fn Changes.size(self) -> Int {
   @removed.size + @changed.size + @added.size
 }
 
-pub spec fn Changes.withdraws(self, span: Span) -> Bool {
+pub spec fn Changes.drops(self, span: Span) -> Bool {
   @removed.has(span) or any revision in @changed { revision.before == span }
 }
 
@@ -21,7 +21,7 @@ pub spec fn Changes.brings(self, span: Span) -> Bool {
   @added.has(span) or any revision in @changed { revision.after == span }
 }
 
-// Whether no outage is withdrawn by two lines, or brought by two.
+// Whether no outage is dropped by two lines, or brought by two.
 pub spec fn Changes.has_no_repeats(self) -> Bool {
   are_distinct(@removed)
     and are_distinct(@added)
@@ -46,7 +46,7 @@ spec fn are_distinct(list: [Span]) -> Bool {
 pub fn between(before: Spans, after: Spans) -> Changes {
   // Every difference is reported, and nothing else.
   claim every span: Span {
-    result.withdraws(span) == (before.list.has(span) and not after.list.has(span))
+    result.drops(span) == (before.list.has(span) and not after.list.has(span))
   }
 
   claim every span: Span {

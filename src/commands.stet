@@ -47,7 +47,7 @@ spec fn Command.is_about(self, meter: Name, area: Name?, minute: Minute) -> Bool
 }
 
 // Whether the command asks for that area or meter to stop being exempt at that minute.
-spec fn Command.withdraws(self, subject: Subject, minute: Minute) -> Bool {
+spec fn Command.ends_exemption(self, subject: Subject, minute: Minute) -> Bool {
   match self {
     :set_exempt(named, span, false) => subject == named and span.covers(minute)
     :retire_meter(name) => subject == :meter(name)
@@ -168,14 +168,15 @@ pub fn apply(edit state: State, command: Command, now: Minute) -> Bool {
     }
   }
 
-  // Whatever the clock says, nobody below their quota loses an exempt minute unless it's withdrawn.
+  // Whatever the clock says, nobody below their quota loses an exempt minute unless the command
+  // ends that exemption.
   claim if succeeds {
     every subject: Subject {
       every minute: Minute {
         if (old state).exemptions_of(subject) is some(held)
             and held.list.size < 1_000
             and spans.covers(held.list, minute) {
-          state.is_exempt(subject, minute) or command.withdraws(subject, minute)
+          state.is_exempt(subject, minute) or command.ends_exemption(subject, minute)
         }
       }
     }

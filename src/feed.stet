@@ -47,7 +47,7 @@ pub fn Feed.update(edit self, outages: Spans, now: Minute) -> News {
   claim every span: Span {
     was_told = (old @told).list.has(span) and span.end > now
     is_coming = outages.list.has(span) and span.end > now
-    result.changes.withdraws(span) == (was_told and not is_coming)
+    result.changes.drops(span) == (was_told and not is_coming)
       and result.changes.brings(span) == (is_coming and not was_told)
       and (@told.list.has(span) and span.end > now) == is_coming
   }

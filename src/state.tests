@@ -140,7 +140,7 @@ test "at the quota of exemptions a new one is refused, until old ones are forgot
   state.set_exempt(subject, extra, true, today + week + 1)
 }
 
-test "a withdrawal that splits an exemption counts toward the quota too" {
+test "an UNEXEMPT that splits an exemption counts toward the quota too" {
   subject = each(Subject.area("area"), Subject.meter("m"))
   var state = always_off()
   state.announce(span(0, 30), 1, today)

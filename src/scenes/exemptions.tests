@@ -103,7 +103,7 @@ test "a clinic stays exempt when it's given another exemption while the clock is
   })
 }
 
-test "an area loses just the minutes that are withdrawn while the clock is fast" {
+test "an area loses just the minutes that an UNEXEMPT names while the clock is fast" {
   with_server(() => {
     load_clinic()
     supply("EXEMPT area soweto 2027-01-08T10:00 2027-01-08T11:00")
