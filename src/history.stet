@@ -13,7 +13,10 @@ pub type Kind =
   | plain            // an ANNOUNCE
   | standing(Name)   // a statement
   | withdrawn(Name)  // a statement that has been taken back
-  | withdrawal       // one that forgot old stages to make room, and has no periods
+  | forgetting       // Old stages were forgotten, to make room for a WITHDRAW. It has no periods.
+
+// Every WITHDRAW once added such an entry, and saved data still has that name for it.
+pub Kind is store.Row { forgetting as "withdrawal" }
 
 // One accepted change to the stages. Its periods are as they were sent.
 pub data Entry { kind: Kind, time: Minute, periods: List<Period> }
@@ -22,11 +25,11 @@ pub data Entry { kind: Kind, time: Minute, periods: List<Period> }
 pub fn Entry.name(self) -> Name? {
   match @kind {
     :standing(name) | :withdrawn(name) => name
-    :plain | :withdrawal => none
+    :plain | :forgetting => none
   }
 }
 
-fn Entry.is_announcement(self) -> Bool { @kind is not :withdrawal }
+fn Entry.is_announcement(self) -> Bool { @kind is not :forgetting }
 
 // The stage that the entry gives a minute, or none if it leaves that alone.
 pub spec fn Entry.stage_at(self, minute: Int) -> Stage? {
@@ -191,7 +194,7 @@ pub fn History.add(edit self, take entry: Entry) {
 pub spec fn last_hundred(entries: [Entry]) -> [Entry] {
   claim result.size <= entries.size and result == entries[entries.size - result.size..]
 
-  if entries.count(it => it.kind is not :withdrawal) <= 100 { return entries }
+  if entries.count(it => it.kind is not :forgetting) <= 100 { return entries }
   last_hundred(entries[1..])
 }
 

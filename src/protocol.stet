@@ -138,7 +138,7 @@ pub fn format_statements(entries: [Entry]) -> Text {
   lines = entries.filter_map(entry => match entry.kind {
     :standing(name) => some("{name} {calendar.format(entry.time)} standing\n")
     :withdrawn(name) => some("{name} {calendar.format(entry.time)} withdrawn\n")
-    :plain | :withdrawal => none
+    :plain | :forgetting => none
   })
 
   "OK {lines.size}\n{lines.join("")}"

@@ -87,7 +87,7 @@ pub fn State.withdraw(edit self, name: Name, now: Minute) -> Bool {
   if @stages.periods.size <= max_periods {
     @histories.put(history_key, history)
   } else {
-    @accept(history, Entry { kind: :withdrawal, time: now, periods: [] })
+    @accept(history, Entry { kind: :forgetting, time: now, periods: [] })
   }
 
   true
