@@ -16,6 +16,7 @@ import ./state { Subject }
 
 pub const max_line_size = 512
 pub const max_staff_line_size = 32 << 10  // enough for the largest rotation table
+pub const line_timeout = 30s              // how long any client may take over one line
 const max_statement_periods = 200
 
 pub type Request =

@@ -4,6 +4,7 @@ import server/listener { Connection, EndReason }
 import server/saved_state { Watch }
 import ./calendar { Minute }
 import ./feed { Feed, Lead }
+import ./lines { LineReader }
 import ./names { Name }
 import ./passed
 import ./protocol
@@ -11,12 +12,6 @@ import ./spans { covers, Margin, Spans }
 import ./state { database, State }
 import ./supply { Supply }
 import ./turns
-
-// How long a client may take over one line.
-pub const line_timeout = 30s
-
-// The part of a line that has arrived, and when the rest has to.
-data Unfinished { bytes: List<u8>, deadline: MonotonicTime }
 
 // Whether, from now on, the list shows the power as off in every cut and within the margin of one.
 spec fn is_safe(listed: Spans, cuts: Spans, margin: Margin, now: Minute) -> Bool {
@@ -144,7 +139,7 @@ pub fn follow(edit connection: Connection, meter: Name, lead: Lead, margin: Marg
   var feed = Feed.new(lead, known.widened(margin), calendar.now())
   connection.send(protocol.format_outages(feed.told))
 
-  var unfinished: Unfinished? = none
+  var reader = LineReader.new()
   loop {
     invariant last Supply.outages returned cuts
       and last Spans.widened(narrow, _) returned outages
@@ -155,7 +150,7 @@ pub fn follow(edit connection: Connection, meter: Name, lead: Lead, margin: Marg
     loop {
       minute = calendar.now()
       if news.is_due() or feed.is_due(minute) { break }
-      line = read_line_during(edit connection, edit unfinished, minute, news) else continue
+      line = read_line_during(edit connection, edit reader, minute, news) else continue
       if not protocol.is_ping(line) { return connection.send(protocol.format_rejection(:unknown)) }
       connection.send("PONG\n")
       turns.wait_if_busy(connection)
@@ -184,11 +179,10 @@ fn watch(meter: Name) -> Watch {
   }
 }
 
-// Returns none if there's news, or `minute` is over, before a whole line has arrived. The listener
-// could wait for the rest of a line, but would then take in 64 KB from a client that doesn't read.
+// Returns none if there's news, or `minute` is over, before a whole line has arrived.
 fn read_line_during(
   edit connection: Connection,
-  edit unfinished: Unfinished?,
+  edit reader: LineReader,
   minute: Minute,
   news: Watch,
 ) -> List<u8>? {
@@ -202,25 +196,11 @@ fn read_line_during(
 
   connection.flush()
   connection.mark_idle()
-  time_for_line = unfinished.map(it => max(it.deadline - Clock.monotonic(), 0s)) else forever
+  time_for_line = reader.time_left()
   timeout = min(calendar.time_left_in(minute, Clock.now()), time_for_line)
   match connection.wait_for_input_or(news.key, timeout, () => news.is_due()) {
-    :input => take_line(edit connection, edit unfinished)
+    :input => reader.take_line(edit connection)
     :timed_out if timeout == time_for_line => fail EndReason.idle
     :timed_out | :condition_met => none
   }
-}
-
-// Doesn't wait, since that would hold up the feed.
-fn take_line(edit connection: Connection, edit unfinished: Unfinished?) -> List<u8>? {
-  var line = unfinished.take()
-    else Unfinished { bytes: [], deadline: Clock.monotonic() + line_timeout }
-  room = protocol.max_line_size - line.bytes.size
-  if connection.buffered().has('\n') { return line.bytes + connection.read_line(room) }
-  if connection.buffered_size() > room { fail EndReason.too_long }
-
-  line.bytes.extend(connection.buffered())
-  connection.skip(connection.buffered_size())
-  unfinished = line
-  none
 }

@@ -20,7 +20,7 @@ import ./turns
 
 pub const options: listener.Options = listener.Options {
   idle_timeout: 5m,
-  request_read_timeout: subscriber.line_timeout,
+  request_read_timeout: protocol.line_timeout,
   shutdown_timeout: 4s,
   queues_new_callers: false,  // One that's waiting to begin would be using the room for staff.
   files_per_connection: 0,
