@@ -18,6 +18,17 @@ pub fn LineReader.time_left(self) -> Duration {
 
 // Takes the input that has arrived, up to the end of a line. Returns none if there's no end yet.
 pub fn LineReader.take_line(edit self, edit connection: Connection) -> List<u8>? {
+  // A line has 30 seconds from its first piece, and a whole one leaves no deadline behind.
+  claim if succeeds {
+    if result is not none {
+      @deadline is none
+    } else if old @deadline is not none {
+      @deadline == old @deadline
+    } else {
+      last Clock.monotonic returned time and @deadline == time + 30s
+    }
+  }
+
   room = protocol.max_line_size - @unfinished.size
   if connection.buffered().has('\n') {
     @deadline = none

@@ -186,12 +186,17 @@ fn read_line_during(
   minute: Minute,
   news: Watch,
 ) -> List<u8>? {
-  // Nothing is held back during the wait, which is for no longer than the rest of the minute.
+  // Nothing is held back during the wait. Its limit is exactly the rest of the minute, or the time
+  // that's left to finish a line if that's less, so an idle feed neither oversleeps nor polls.
   claim before Connection.wait_for_input_or(_, _, limit, _) {
     Connection.flush returned _
       and last Clock.now returned moment
       and last calendar.time_left_in(minute, moment) returned left
-      and limit <= left
+      and if (old reader).deadline is some(deadline) {
+        last Clock.monotonic returned time and limit == min(left, max(deadline - time, 0s))
+      } else {
+        limit == left
+      }
   }
 
   connection.flush()
