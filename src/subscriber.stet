@@ -24,7 +24,10 @@ spec fn is_safe(listed: Spans, cuts: Spans, margin: Margin, now: Minute) -> Bool
 
 // Returns when the connection should be closed.
 pub fn follow(edit connection: Connection, meter: Name, lead: Lead, margin: Margin) {
-  // The feed is given this meter's outages, from the latest reading of the store and of the clock.
+  // ## Which outages it goes by
+  // The saved cuts are read, joined to those that have passed, widened, and given to the Feed.
+
+  // The cuts are this meter's, from the latest reading of the store.
   claim before Supply.outages(source) {
     last saved_state.Database<State>.state returned saved and saved.supply(meter) == source
   }
@@ -54,6 +57,7 @@ pub fn follow(edit connection: Connection, meter: Name, lead: Lead, margin: Marg
       }
   }
 
+  // The Feed is given the result, with the latest reading of the clock.
   claim before Feed.new(given_lead, outages, time) {
     given_lead == lead and last Spans.widened returned outages and last calendar.now returned time
   }
@@ -62,27 +66,34 @@ pub fn follow(edit connection: Connection, meter: Name, lead: Lead, margin: Marg
     last Spans.widened returned outages and last calendar.now returned time
   }
 
-  // It starts to watch this meter before each reading, so no change falls between the two.
-  claim before read_line_during(_, _, _, _) {
-    last watch(meter) returned _
-      and after watch returned _ { saved_state.Database<State>.state called }
+  // No update shows the power as on too soon after a cut that the feed has been through, even one
+  // that's called off.
+  claim before Feed.update(_, outages, time) {
+    last passed.carry_over(earlier, _, _, _) returned _ and every dark in time - margin..time {
+      if covers(earlier.list, dark) {
+        every minute in time..min(dark + margin + 1, calendar.last_minute) {
+          covers(outages.list, minute)
+        }
+      }
+    }
   }
 
-  // What the feed returns is what's written out.
-  claim before protocol.format_outages(outages) {
-    last Feed.new returned first and outages == first.told
+  // ## What it sends
+
+  // The first list is the Feed's, and doesn't show the power as on too close to a cut.
+  claim before protocol.format_outages(listed) {
+    last Feed.new returned first
+      and listed == first.told
+      and last calendar.now returned time
+      and last Supply.outages returned cuts
+      and is_safe(listed, cuts, margin, time)
   }
 
+  // After that, all of the Feed's news is written out and sent, and no other.
   claim before protocol.format_news(written, time) { last Feed.update(_, _, time) returned written }
 
   claim after Feed.update returned news { protocol.format_news(news, _) called }
   claim after protocol.format_news returned text { Connection.send(_, text.bytes) called }
-
-  // A reminder doesn't queue behind other output, since its cut could be cancelled meanwhile.
-  claim before protocol.format_news(written, _) {
-    (written.reminders.is_empty() or written.changes.size() == 0)
-      and after Connection.send returned _ { Connection.flush returned _ }
-  }
 
   // News is worked out afresh, from the store and the clock, after the last wait for the meter.
   claim before protocol.format_news(_, _) {
@@ -95,41 +106,29 @@ pub fn follow(edit connection: Connection, meter: Name, lead: Lead, margin: Marg
       and after Spans.widened returned _ { Feed.update called }
   }
 
-  // It never waits while it owes the meter a change or a reminder about those outages.
+  // A reminder doesn't queue behind other output, since its cut could be cancelled meanwhile.
+  claim before protocol.format_news(written, _) {
+    (written.reminders.is_empty() or written.changes.size() == 0)
+      and after Connection.send returned _ { Connection.flush returned _ }
+  }
+
+  // ## When it waits
+
+  // It began to watch this meter before its last reading, so no change fell between the two. It
+  // owes the meter no change or reminder about that reading, and has left it with a safe list.
   claim before read_line_during(_, _, time, _) {
-    last calendar.now returned time
+    last watch_supply(meter) returned _
+      and (after watch_supply returned _ { saved_state.Database<State>.state called })
+      and last calendar.now returned time
+      and last Supply.outages returned cuts
       and last Spans.widened returned outages
       and last Feed.is_due(checked, _) returned _
       and checked.is_up_to_date(outages, time)
-  }
-
-  // Neither the first list, nor the one that the meter is left with, shows the power as on too
-  // close to a cut.
-  claim before protocol.format_outages(listed) {
-    last calendar.now returned time
-      and last Supply.outages returned cuts
-      and is_safe(listed, cuts, margin, time)
-  }
-
-  claim before read_line_during(_, _, time, _) {
-    last Supply.outages returned cuts
-      and last Feed.is_due(checked, _) returned _
       and is_safe(checked.told, cuts, margin, time)
   }
 
-  // Nor does an update, after a cut that the feed has been through, even one that's called off.
-  claim before Feed.update(_, outages, time) {
-    last passed.carry_over(earlier, _, _, _) returned _ and every dark in time - margin..time {
-      if covers(earlier.list, dark) {
-        every minute in time..min(dark + margin + 1, calendar.last_minute) {
-          covers(outages.list, minute)
-        }
-      }
-    }
-  }
-
   // A supply can be larger than a connection's share of memory, so none is kept during a wait.
-  var news = watch(meter)
+  var watch = watch_supply(meter)
   (serial, first_cuts) = match database.state().supply(meter) {
     some(supply) => (supply.serial, supply.outages())
     none => return connection.send(protocol.format_rejection(:meter))
@@ -141,6 +140,9 @@ pub fn follow(edit connection: Connection, meter: Name, lead: Lead, margin: Marg
 
   var reader = LineReader.new()
   loop {
+    invariant last watch_supply(meter) returned _
+      and after watch_supply returned _ { saved_state.Database<State>.state called }
+
     invariant last Supply.outages returned cuts
       and last Spans.widened(narrow, _) returned outages
       and narrow == known
@@ -149,8 +151,9 @@ pub fn follow(edit connection: Connection, meter: Name, lead: Lead, margin: Marg
 
     loop {
       minute = calendar.now()
-      if news.is_due() or feed.is_due(minute) { break }
-      line = read_line_during(edit connection, edit reader, minute, news) else continue
+      if watch.is_due() or feed.is_due(minute) { break }
+      prove last Supply.outages returned cuts and is_safe(feed.told, cuts, margin, minute)
+      line = read_line_during(edit connection, edit reader, minute, watch) else continue
       if not protocol.is_ping(line) { return connection.send(protocol.format_rejection(:unknown)) }
       connection.send("PONG\n")
       turns.wait_if_busy(connection)
@@ -158,7 +161,7 @@ pub fn follow(edit connection: Connection, meter: Name, lead: Lead, margin: Marg
 
     // These two may wait, so they come before the outages are read.
     connection.flush()
-    news = watch(meter)
+    watch = watch_supply(meter)
     now = calendar.now()
     known = match database.state().supply(meter) {
       some(supply) if supply.serial == serial =>
@@ -170,21 +173,23 @@ pub fn follow(edit connection: Connection, meter: Name, lead: Lead, margin: Marg
   }
 }
 
-// It's due once anything that the meter's supply is read from has been saved again. A change to
-// another area or meter doesn't wake this subscriber.
-fn watch(meter: Name) -> Watch {
+// It's due after any change to the meter's supply, and not just once the meter is retired. The
+// store notes the rows that the test reads, and a save of any of them makes the watch due, whatever
+// the test would then say. So the test has to read the whole supply. Its answer only matters if the
+// meter has gone already. A change to another area or meter doesn't wake this feed.
+fn watch_supply(meter: Name) -> Watch {
   database.watch(state => state.supply(meter) is none) catch e {
     Log.line("can't watch a meter: {e}")
     fail EndReason.aborted
   }
 }
 
-// Returns none if there's news, or `minute` is over, before a whole line has arrived.
+// Returns none if the watch falls due, or `minute` is over, before a whole line has arrived.
 fn read_line_during(
   edit connection: Connection,
   edit reader: LineReader,
   minute: Minute,
-  news: Watch,
+  watch: Watch,
 ) -> List<u8>? {
   // Nothing is held back during the wait. Its limit is exactly the rest of the minute, or the time
   // that's left to finish a line if that's less, so an idle feed neither oversleeps nor polls.
@@ -203,7 +208,7 @@ fn read_line_during(
   connection.mark_idle()
   time_for_line = reader.time_left()
   timeout = min(calendar.time_left_in(minute, Clock.now()), time_for_line)
-  match connection.wait_for_input_or(news.key, timeout, () => news.is_due()) {
+  match connection.wait_for_input_or(watch.key, timeout, () => watch.is_due()) {
     :input => reader.take_line(edit connection)
     :timed_out if timeout == time_for_line => fail EndReason.idle
     :timed_out | :condition_met => none
