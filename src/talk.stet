@@ -188,31 +188,32 @@ fn reply_to_command(caller: access.Staff?, command: Command) -> Text {
   claim commands.run(caller, command) called
   claim (result == "OK\n") == (commands.run returned _)
 
-  commands.run(caller, command) catch e {
-    return protocol.format_rejection(match e {
-      Rejection(reason) => reason
-      error.Error(failure) => {
-        Log.line("can't save a change: {failure}")
-        if failure.had_no_effect() { :down } else { :unsure }
-      }
-    })
-  }
-
-  "OK\n"
+  reply_unless_refused(:save, () => {
+    commands.run(caller, command)
+    "OK\n"
+  })
 }
 
 fn reply_to_preview(caller: access.Staff?, command: Command) -> Text {
-  impacts = commands.preview(caller, command) catch e {
-    return protocol.format_rejection(match e {
+  reply_unless_refused(:preview, () => protocol.format_impacts(commands.preview(caller, command)))
+}
+
+type Attempt = save | preview
+
+// Returns the work's reply, or the ERR that its failure calls for.
+fn reply_unless_refused(
+  attempt: Attempt,
+  work: fn() -> Text fails Rejection | error.Error,
+) -> Text {
+  work() catch e {
+    protocol.format_rejection(match e {
       Rejection(reason) => reason
       error.Error(failure) => {
-        Log.line("can't preview a change: {failure}")
-        :down
+        Log.line("can't {attempt} a change: {failure}")
+        if attempt is :preview or failure.had_no_effect() { :down } else { :unsure }
       }
     })
   }
-
-  protocol.format_impacts(impacts)
 }
 
 // The listener calls this whenever a connection ends, unless handle_connection returned normally.

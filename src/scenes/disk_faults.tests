@@ -1,5 +1,5 @@
 // Changes that are made while the disk is slow, full or failing.
-import server/scenarios { power_loss, set_disk_fault, wait, write_bytes }
+import server/scenarios { checkpoint, power_loss, set_disk_fault, wait, write_bytes }
 import ./broker {
   announce, operate, receive, restart_after_power_loss, send, set_clock, supply, with_server,
 }
@@ -9,8 +9,10 @@ with scenarios
 
 test "a change whose sync fails isn't reported as saved, or as having had no effect" {
   with_server(() => {
+    since = checkpoint()
     set_disk_fault(:error)
     expect send("operator", "ANNOUNCE 2027-01-07T12:00 2027-01-09T00:00 4") == "ERR unsure"
+    expect since.log_lines().any(line => line.starts_with("can't save a change: "))
   })
 }
 
