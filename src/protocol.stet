@@ -133,6 +133,9 @@ fn parse_slot(word: Str) -> (time.Day, Slot)? {
 
 pub fn format_rejection(reason: Rejection) -> Text { "ERR {reason.name}\n" }
 
+// The first line of a list.
+pub fn format_count(count: Int) -> Text { "OK {count}\n" }
+
 pub fn format_period(period: Period) -> Text { "{period.span} {period.stage}\n" }
 
 pub fn format_statements(entries: [Entry]) -> Text {
@@ -142,17 +145,17 @@ pub fn format_statements(entries: [Entry]) -> Text {
     :plain | :forgetting => none
   })
 
-  "OK {lines.size}\n{lines.join("")}"
+  format_count(lines.size) + lines.join("")
 }
 
 pub fn format_impacts(impacts: [Impact]) -> Text {
-  var text = "OK {impacts.size}\n"
+  var text = format_count(impacts.size)
   for impact in impacts { text.add("{impact.area} {impact.more} {impact.fewer}\n") }
   text
 }
 
 pub fn format_outages(outages: Spans) -> Text {
-  var text = "OK {outages.list.size}\n"
+  var text = format_count(outages.list.size)
   for outage in outages.list { text.add("{outage}\n") }
   text
 }

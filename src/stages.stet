@@ -12,19 +12,6 @@ pub type ActiveStage = Int where 1 <= it <= max_stage
 
 pub data Period { span: Span, stage: Stage }
 
-// A period in half the memory, for a list that has to wait for a client to read it.
-pub type PackedPeriod { start: u32, end: u32, stage: u8 }
-
-pub fn Period.packed(self) -> PackedPeriod {
-  claim result.unpacked() == self
-
-  PackedPeriod { start: u32(@span.start), end: u32(@span.end), stage: u8(@stage) }
-}
-
-pub fn PackedPeriod.unpacked(self) -> Period {
-  Period { span: Span { start: Int(@start), end: Int(@end) }, stage: Int(@stage) }
-}
-
 // What is left in force of each announcement, in order of time. A gap is at stage 0.
 pub type Stages { pub readonly periods: List<Period> = [] }
   // No minute has two stages.

@@ -9,11 +9,12 @@ import ./calendar
 import ./commands { Command }
 import ./feed
 import ./names { Name }
+import ./outbox { Outbox }
 import ./protocol
 import ./rejection { Rejection }
 import ./seats { Seat }
 import ./spans { Span }
-import ./stages { Period }
+import ./stage_list
 import ./state { database, State }
 import ./subscriber
 import ./turns
@@ -26,11 +27,6 @@ pub const options: listener.Options = listener.Options {
   files_per_connection: 0,
   memory_per_connection: 64 << 10,  // README.md says what that's enough for.
 }
-
-// A client that doesn't read mustn't take more than that. Left to itself, the listener would hold
-// back 64 KB of replies to send them together, and the longest list of stages is larger still.
-const max_unflushed_size = 4 << 10
-const periods_per_write = 100
 
 pub fn handle_connection(edit connection: listener.Connection, tokens: access.Tokens) {
   // A command runs as whoever last signed in on this connection, or as nobody if nobody has.
@@ -78,24 +74,21 @@ pub fn handle_connection(edit connection: listener.Connection, tokens: access.To
       or seats.hold returned _
   }
 
-  var caller: access.Staff? = none, seat: Seat? = none, unflushed_size = 0
+  var caller: access.Staff? = none, seat: Seat? = none, outbox = Outbox.new()
   loop {
     invariant caller is none
       or (last access.Tokens.sign_in returned staff and staff.role is :operator)
       or seats.hold returned _
 
-    if unflushed_size >= max_unflushed_size {
-      connection.flush()
-      unflushed_size = 0
-      if caller?.role != :operator { turns.wait_if_busy(connection) }
-    }
+    has_sent_batch = outbox.finish_request(edit connection)
+    if has_sent_batch and caller?.role != :operator { turns.wait_if_busy(connection) }
 
     connection.mark_idle()  // A shutdown doesn't wait for a connection that is between requests.
     max_size = if caller is none { protocol.max_line_size } else { protocol.max_staff_line_size }
     line = connection.read_line(max_size)
     request = protocol.parse(line) catch reason {
       if caller is none { seats.hold(edit seat, :public) }
-      send_reply(edit connection, edit unflushed_size, protocol.format_rejection(reason))
+      outbox.send(edit connection, protocol.format_rejection(reason))
 
       // The client may be speaking another protocol, so its later lines mustn't run as commands.
       if reason is :unknown { return }
@@ -117,7 +110,10 @@ pub fn handle_connection(edit connection: listener.Connection, tokens: access.To
       :ping => "PONG\n"
       :subscribe(meter, lead, margin) =>
         return subscriber.follow(edit connection, meter, lead, margin)
-      :list_stages => start_listing_stages(edit connection)
+      :list_stages => {
+        stage_list.send(edit connection, edit outbox)
+        continue
+      }
       :list_statements => protocol.format_statements(database.state().history().entries)
       :list_outages(meter) => list_outages(meter)
       :change(command) => {
@@ -130,42 +126,8 @@ pub fn handle_connection(edit connection: listener.Connection, tokens: access.To
       }
     }
 
-    send_reply(edit connection, edit unflushed_size, reply)
+    outbox.send(edit connection, reply)
   }
-}
-
-fn send_reply(edit connection: listener.Connection, edit unflushed_size: Int, reply: Str) {
-  connection.send(reply)
-  unflushed_size += reply.size
-}
-
-// Sends a long list a piece at a time. Returns the last piece, which it doesn't send.
-fn start_listing_stages(edit connection: listener.Connection) -> Text {
-  periods = coming_periods().map(period => period.packed())
-  var piece = "OK {periods.size}\n"
-  for at, period in periods {
-    if at > 0 and at % periods_per_write == 0 {
-      connection.send(piece)
-      connection.flush()
-      piece.clear()
-    }
-
-    piece.add(protocol.format_period(period.unpacked()))
-  }
-
-  piece
-}
-
-fn coming_periods() -> List<Period> {
-  // They're just the saved periods that haven't ended.
-  claim last saved_state.Database<State>.state returned saved
-    and last calendar.now returned time
-    and every period: Period {
-      result.has(period) == (saved.stages.periods.has(period) and period.span.end > time)
-    }
-
-  now = calendar.now()
-  database.state().stages.periods.filter(period => period.span.end > now)
 }
 
 fn list_outages(meter: Name) -> Text {

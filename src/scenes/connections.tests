@@ -7,7 +7,7 @@ import ./samples { load_busy_table, load_tables }
 with scenarios
 
 test "a client that sends many requests at once gets every reply in order, however late it reads" {
-  count = each(99, 100, 101, 250)
+  count = each(99, 100, 101, 111, 112, 113, 114, 250)  // About 112 periods fill 4 KB.
   with_server(() => {
     load_tables()
     periods = List.filled_by(count, at => "{stamp(at)} {stamp(at + 1)} {1 + at % 16}")
