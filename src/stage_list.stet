@@ -10,6 +10,19 @@ import ./stages { Period }
 import ./state { database, State }
 
 pub fn send(edit connection: Connection, edit outbox: Outbox) {
+  // The count is that of the coming periods, and they're all written, in order, with no others.
+  claim before protocol.format_count(count) {
+    last coming_periods returned coming and count == coming.size
+  }
+
+  claim before protocol.format_period(period) {
+    last coming_periods returned coming and coming.get(protocol.format_period.calls.size) == period
+  }
+
+  claim if succeeds {
+    last coming_periods returned coming and protocol.format_period.calls.size == coming.size
+  }
+
   periods = coming_periods().map(pack)
   var piece = protocol.format_count(periods.size)
   for period in periods {
