@@ -12,7 +12,8 @@ import ./names { Name }
 import ./outbox { Outbox }
 import ./protocol
 import ./rejection { Rejection }
-import ./seats { Seat }
+import ./seats
+import ./session { Session }
 import ./spans { Span }
 import ./stage_list
 import ./state { database, State }
@@ -74,60 +75,71 @@ pub fn handle_connection(edit connection: listener.Connection, tokens: access.To
       or seats.hold returned _
   }
 
-  var caller: access.Staff? = none, seat: Seat? = none, outbox = Outbox.new()
+  var session = Session.new(), outbox = Outbox.new()
   loop {
-    invariant caller is none
+    invariant session.caller is none
       or (last access.Tokens.sign_in returned staff and staff.role is :operator)
       or seats.hold returned _
 
+    if answer_request(edit connection, edit session, edit outbox, tokens) is :close { return }
+
     has_sent_batch = outbox.finish_request(edit connection)
-    if has_sent_batch and caller?.role != :operator { turns.wait_if_busy(connection) }
-
-    connection.mark_idle()  // A shutdown doesn't wait for a connection that is between requests.
-    max_size = if caller is none { protocol.max_line_size } else { protocol.max_staff_line_size }
-    line = connection.read_line(max_size)
-    request = protocol.parse(line) catch reason {
-      if caller is none { seats.hold(edit seat, :public) }
-      outbox.send(edit connection, protocol.format_rejection(reason))
-
-      // The client may be speaking another protocol, so its later lines mustn't run as commands.
-      if reason is :unknown { return }
-      continue
-    }
-
-    is_for_staff = caller is not none or request is :sign_in(_, _)
-    if not is_for_staff or request is :subscribe(_, _, _) { seats.hold(edit seat, :public) }
-
-    reply: Text = match request {
-      :sign_in(role, token) => {
-        caller = tokens.sign_in(connection.socket, role, token) catch reason {
-          return connection.send(protocol.format_rejection(reason))
-        }
-
-        seats.hold_as_staff(edit seat, role)
-        "OK\n"
-      }
-      :ping => "PONG\n"
-      :subscribe(meter, lead, margin) =>
-        return subscriber.follow(edit connection, meter, lead, margin)
-      :list_stages => {
-        stage_list.send(edit connection, edit outbox)
-        continue
-      }
-      :list_statements => protocol.format_statements(database.state().history().entries)
-      :list_outages(meter) => list_outages(meter)
-      :change(command) => {
-        connection.flush()
-        reply_to_command(caller, command)
-      }
-      :preview(command) => {
-        connection.flush()
-        reply_to_preview(caller, command)
-      }
-    }
-
-    outbox.send(edit connection, reply)
+    if has_sent_batch and not session.is_operator() { turns.wait_if_busy(connection) }
   }
+}
+
+type Next = read_on | close
+
+// Reads one request, carries it out and sends the reply. A subscription lasts until its feed ends.
+fn answer_request(
+  edit connection: listener.Connection,
+  edit session: Session,
+  edit outbox: Outbox,
+  tokens: access.Tokens,
+) -> Next {
+  connection.mark_idle()  // A shutdown doesn't wait for a connection that is between requests.
+  line = connection.read_line(session.max_line_size())
+  request = protocol.parse(line) catch reason {
+    session.seat_unless_staff()
+    outbox.send(edit connection, protocol.format_rejection(reason))
+
+    // The client may be speaking another protocol, so its later lines mustn't run as commands.
+    return if reason is :unknown { :close } else { :read_on }
+  }
+
+  session.admit(request)
+  match request {
+    :sign_in(role, token) => {
+      session.sign_in(tokens, connection.socket, role, token) catch Rejection(reason) {
+        outbox.send(edit connection, protocol.format_rejection(reason))
+        return :close
+      }
+
+      outbox.send(edit connection, "OK\n")
+    }
+    :subscribe(meter, lead, margin) => {
+      subscriber.follow(edit connection, meter, lead, margin)
+      return :close
+    }
+    :ping => outbox.send(edit connection, "PONG\n")
+    :list_stages => stage_list.send(edit connection, edit outbox)
+    :list_statements => outbox.send(edit connection, list_statements())
+    :list_outages(meter) => outbox.send(edit connection, list_outages(meter))
+    :change(command) => {
+      connection.flush()
+      outbox.send(edit connection, reply_to_command(session.caller, command))
+    }
+    :preview(command) => {
+      connection.flush()
+      outbox.send(edit connection, reply_to_preview(session.caller, command))
+    }
+  }
+
+  :read_on
+}
+
+fn list_statements() -> Text {
+  protocol.format_statements(database.state().history().entries)
 }
 
 fn list_outages(meter: Name) -> Text {
