@@ -18,8 +18,15 @@ pub fn Outbox.send(edit self, edit connection: Connection, reply: Str) {
   @unflushed_size += reply.size
 }
 
-// Adds a line to a reply that may be long. If that would make `piece` larger than a batch, what it
-// has so far is sent first.
+// Begins a reply that may be long. A Text that grew by itself would take nearly two batches.
+pub fn Outbox.begin_piece(first_line: Str) -> Text {
+  var piece = ""
+  piece.reserve(batch_size)
+  piece.add(first_line)
+  piece
+}
+
+// Adds a line to it. If that would make `piece` larger than a batch, what it has is sent first.
 pub fn Outbox.add_line(edit self, edit connection: Connection, edit piece: Text, line: Str) {
   if piece.size + line.size > batch_size {
     connection.send(piece)

@@ -24,7 +24,7 @@ pub fn send(edit connection: Connection, edit outbox: Outbox) {
   }
 
   periods = coming_periods().map(pack)
-  var piece = protocol.format_count(periods.size)
+  var piece = Outbox.begin_piece(protocol.format_count(periods.size))
   for period in periods {
     outbox.add_line(edit connection, edit piece, protocol.format_period(unpack(period)))
   }
